@@ -1,0 +1,55 @@
+// Tests use the noon square, since its grid is easy to follow by hand. The queen is at (2, 0), and
+// there are gates beyond (0, 1), (4, 1), (1, 3) and (3, 3).
+//
+//        0    1    2    3    4
+//     0  +----+----Q----+----+
+//        |  0 |  1 |  2 |  3 |
+//     1 -+----+----+----+----+-
+//        |  4 |  5 |  6 |  7 |
+//     2  +----+----+----+----+
+//        |  8 |  9 | 10 | 11 |
+//     3  +----+----+----+----+
+//             |         |
+import ./plan { Junction }
+import ./route { Route }
+import ./squares { Square }
+import ./vector { Vector }
+
+pub fn corner(x: Int, y: Int) -> Junction {
+  point = Vector(F64(140 + 205 * x), F64(280 + 183 * y))
+  junctions = Square.noon.plan().junctions
+  is_outside = not (0 <= x <= 4 and 0 <= y <= 3)
+  choices = List
+    .filled_by(junctions.size, i => i)
+    .filter(i => Square.noon.plan().gates.has(i) == is_outside)
+  choices.min_by(i => junctions[i].distance_to(point).to_int() else 0) else panic("no junctions")
+}
+
+// Follows compass directions from the queen, such as "SWWW".
+pub fn noon_route(directions: Str) -> Route {
+  var route = Route(:noon), x = 2, y = 0
+  for direction in directions.bytes {
+    match direction {
+      'N' => y -= 1
+      'S' => y += 1
+      'W' => x -= 1
+      else => x += 1
+    }
+
+    if not route.step(corner(x, y)) { panic("there's no such route") }
+  }
+
+  route
+}
+
+// Takes each turning that `turns` picks, and then the nearest way out.
+pub fn wander(square: Square, turns: [u8]) -> Route {
+  var route = Route(square)
+  for turn in turns {
+    choices = route.next_steps()
+    if choices.is_empty() { break }
+    _ = route.step(choices[Int(turn) % choices.size])
+  }
+
+  route.finished() else panic("a step that was offered led to a dead end")
+}

@@ -1,0 +1,38 @@
+import ./helpers { corner, noon_route, wander }
+
+test "a route has a gap for each avenue between stalls, and none along the wall" {
+  gaps = noon_route("WSWW").gaps()
+  expect gaps == [none, Gap { one: 0, other: 1 }, Gap { one: 0, other: 4 }, none]
+  expect noon_route("WSWW").gate() == "Kola Gate"
+  expect not noon_route("WSW").leads_out()
+}
+
+test "a route can't jump, or meet itself" {
+  var route = noon_route("WSE")
+  expect not route.step(corner(4, 3)) and not route.step(corner(2, 0)) and not route.step(-1)
+  expect route == noon_route("WSE")
+}
+
+test "a far junction is reached by the shortest way, and an earlier one cuts the route back" {
+  expect noon_route("S").led_to(corner(2, 3)) == noon_route("SSS")
+  expect noon_route("SSSW").led_to(corner(2, 1)) == noon_route("S")
+}
+
+test "a turning that would wall you in isn't offered" {
+  expect noon_route("WSW").next_steps().has(corner(0, 2))
+  expect not noon_route("WSW").next_steps().has(corner(0, 0))
+  expect noon_route("WSW").led_to(corner(0, 0)) is none
+}
+
+test "wherever you're led, there's still a way out" (square: Square, targets: List<u8>) {
+  var route = Route(square)
+  for target in targets {
+    route = route.led_to(Int(target) % square.plan().junctions.size) else continue
+    expect route.finished() is not none
+  }
+
+  expect wander(square, targets).leads_out()
+}
+
+expect Route.to_stall(:noon, 6) == noon_route("S")
+expect Route.to_stall(:noon, 1) == Route(:noon)
