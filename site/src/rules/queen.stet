@@ -11,11 +11,10 @@ pub data Exit { cloth: Print, route: Route, call: Int? }
 // shares the cloth's color or motif.
 pub spec fn is_threat(route: Route, avenue: Int, bolts: [Print], cloth: Print) -> Bool {
   gap = route.square.plan().gap(route.stops[avenue], route.stops[avenue + 1]) else return false
-  (one, other) = (bolts[gap.one], bolts[gap.other])
-  one.dye == cloth.dye
-    or one.motif == cloth.motif
-    or other.dye == cloth.dye
-    or other.motif == cloth.motif
+  any stall in 0..bolts.size {
+    (stall == gap.one or stall == gap.other)
+      and (bolts[stall].dye == cloth.dye or bolts[stall].motif == cloth.motif)
+  }
 }
 
 // She never bluffs, and never lets a threat go by.
