@@ -1,0 +1,20 @@
+.page {
+  /* The picture is as large as it can be while all of it fits in the window. */
+  --stage: max(36rem, (100dvh - 4rem) * 1100 / 950);
+  --panel: 23rem;
+  max-width: calc(var(--stage) + var(--panel) + 3rem);
+  margin-inline: auto;
+  padding-inline: 1rem;
+}
+
+.definitions { position: absolute; width: 0; height: 0; }
+main { display: grid; grid-template-columns: minmax(0, 1fr) var(--panel); gap: 1rem; align-items: start; }
+.stage { position: sticky; top: 0; container-type: inline-size; }
+.panel { display: grid; gap: 0.8rem; padding-block: 0.5rem; }
+
+@media (max-width: 900px) {
+  .page { padding-inline: 0; }
+  main { grid-template-columns: minmax(0, 1fr); gap: 0; }
+  .stage { position: relative; }
+  .panel { padding: 0.5rem 0.9rem 2rem; }
+}
