@@ -1,14 +1,24 @@
+import ./art/cloth { Pattern }
 import ./art/watercolor { Filters }
+import ./play
 import ./ui/masthead { Masthead }
 import ./ui/scene { Scene }
 
 view Page() {
   <div class="page">
-    <svg class="definitions" aria-hidden="true"><defs><Filters/></defs></svg>
+    <Definitions/>
     <Masthead/>
     <main>
       <div class="stage"><Scene/></div>
       <div class="panel"></div>
     </main>
   </div>
+}
+
+// The filters and patterns that all of the page's drawings share.
+view Definitions() {
+  <svg class="definitions" aria-hidden="true">
+    <Filters/>
+    for print in play.gossip.cloths key print.name() { <Pattern print={print}/> }
+  </svg>
 }

@@ -28,7 +28,7 @@ pub view Ground(square: Square) {
 
   <g class="ground-{square.name}">
     <g filter="url(#wet)">
-      <rect class="earth" x="14" y="222" width="1072" height="714" rx="46"/>
+      <rect class="earth" x="14" y="230" width="1072" height="714" rx="46"/>
     </g>
     <g filter="url(#wet)">
       for i, corners in square.plan().blocks key i {
