@@ -18,9 +18,11 @@
   --foreground: var(--ink);
   --card: var(--cream);
   --popover: var(--cream);
-  --muted: #f1e4ca;
+  --sand: #f1e4ca;
   --border: var(--rule);
 }
+
+h2 { margin: 0 0 0.25rem; color: var(--clay); font-size: 1.15rem; font-style: italic; line-height: 1.2; }
 
 .dye-indigo { --dye: #27399b; }
 .dye-scarlet { --dye: #d62a1e; }

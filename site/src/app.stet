@@ -1,6 +1,7 @@
 import ./art/cloth { Pattern }
 import ./art/watercolor { Filters }
 import ./play
+import ./ui/cloths { Cloths, Goal }
 import ./ui/masthead { Masthead }
 import ./ui/scene { Scene }
 
@@ -10,7 +11,10 @@ view Page() {
     <Masthead/>
     <main>
       <div class="stage"><Scene/></div>
-      <div class="panel"></div>
+      <div class="panel">
+        <Goal/>
+        <Cloths/>
+      </div>
     </main>
   </div>
 }

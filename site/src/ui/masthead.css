@@ -1,6 +1,7 @@
 header { display: flex; flex-wrap: wrap; align-items: center; gap: 0.3rem 0.7rem; padding: 0.6rem 0 0.2rem 0.9rem; }
 h1 { margin: 0 auto 0 0; font-size: 1.9rem; line-height: 1.2; letter-spacing: -0.01em; }
 h1 em { color: var(--clay); }
+nav { background: var(--sand); }
 
 @media (max-width: 900px) {
   header { padding-right: 0.9rem; }
