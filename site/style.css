@@ -24,6 +24,11 @@
 
 h2 { margin: 0 0 0.25rem; color: var(--clay); font-size: 1.15rem; font-style: italic; line-height: 1.2; }
 
+/* A prompt keeps room for two lines, so that the buttons below it stay where they are. */
+.prompt { min-height: 2lh; margin: 0 0 0.4rem; font-size: 0.92rem; line-height: 1.25; }
+.buttons { display: flex; gap: 0.4rem; }
+.buttons > :not(.icon) { flex: auto; }
+
 .dye-indigo { --dye: #27399b; }
 .dye-scarlet { --dye: #d62a1e; }
 .dye-gold { --dye: #eda500; }

@@ -2,6 +2,7 @@ import ./art/cloth { Pattern }
 import ./art/watercolor { Filters }
 import ./play
 import ./ui/cloths { Cloths, Goal }
+import ./ui/departure { Departure }
 import ./ui/masthead { Masthead }
 import ./ui/scene { Scene }
 
@@ -14,6 +15,7 @@ view Page() {
       <div class="panel">
         <Goal/>
         <Cloths/>
+        <Departure/>
       </div>
     </main>
   </div>

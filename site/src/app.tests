@@ -1,4 +1,4 @@
-import test_tabs { css, open_tab }
+import test_tabs { BrowserTab, css, open_tab }
 
 with test_tabs
 
@@ -21,4 +21,95 @@ test "the cloth in hand decides which bolts she's said to cry at" {
   tab.click("Pick up turquoise swallows")
   expect tab.texts(css(".feared li")) == ["the twin"]
   expect tab.count(css(".harmless .swatch")) == 7
+}
+
+fn open_noon() -> BrowserTab {
+  tab = open_tab("/")
+  tab.click("Noon")
+  tab
+}
+
+// The route that's drawn, as corners of the noon square's grid. rules/helpers.tests has its map.
+fn traced(tab: BrowserTab) -> List<(Int, Int)> {
+  points_of(tab, ".traced").map(((x, y)) => ((x - 140).floor_div(205), (y - 280).ceil_div(183)))
+}
+
+fn points_of(tab: BrowserTab, selector: Str) -> List<(Int, Int)> {
+  path = tab.attribute(css(selector), "d") else panic("it isn't a path")
+  numbers = path
+    .replace("M", "")
+    .replace("Z", "")
+    .replace("L", " ")
+    .words()
+    .list()
+    .filter_map(word => (try word.to_float()).round().to_int())
+  List.filled_by(numbers.size / 2, i => (numbers[2 * i], numbers[2 * i + 1]))
+}
+
+// A corner of the noon square, in pixels from the top left of the picture.
+fn pixel(tab: BrowserTab, x: Int, y: Int) -> (F64, F64) {
+  scale = tab.bounding_box(css(".scene")).width / 1100.0
+  (F64(140 + 205 * x) * scale, F64(280 + 183 * y) * scale)
+}
+
+fn point_at_corner(tab: BrowserTab, x: Int, y: Int) {
+  (left, top) = pixel(tab, x, y)
+  tab.point_at(css(".scene"), left, top)
+}
+
+test "a route is traced by clicks, taken back and rubbed out" {
+  tab = open_noon()
+  tab.click("Pass between Bisi and Coco")
+  tab.click("Leave by Kola Gate")
+  expect traced(tab) == [(2, 0), (2, 1), (1, 1), (0, 1), (-1, 1)]
+  expect tab.is_visible("This way to Kola Gate passes between 3 pairs of stalls.")
+  tab.click("Step back")
+  expect tab.is_visible("Keep going until you reach one of the four gates.")
+  tab.click("Rub out the route")
+  expect traced(tab) == [(2, 0)] and tab.is_disabled("Step back")
+}
+
+test "a dead end is refused, with a reason" {
+  tab = open_noon()
+  for step in [
+    "Go round the outside of Bisi",
+    "Pass between Ama and Bisi",
+    "Pass between Ama and Efua",
+  ] {
+    tab.click(step)
+  }
+
+  tab.click("Head for corner 2")
+  expect tab.has_text(css(".prompt"), "Not that way.")
+  expect traced(tab) == [(2, 0), (1, 0), (1, 1), (0, 1)]
+}
+
+test "a drag traces and retraces, and ends when the button is let go" {
+  tab = open_noon()
+  point_at_corner(tab, 2, 0)
+  tab.pointer_down()
+  for (x, y) in [(2, 1), (2, 2), (2, 1), (3, 1), (3, 0), (2, 0)] { point_at_corner(tab, x, y) }
+  tab.pointer_up()
+  point_at_corner(tab, 4, 0)
+  expect traced(tab) == [(2, 0), (2, 1), (3, 1), (3, 0)]
+}
+
+test "a finger's drag that's interrupted keeps what it had traced" {
+  tab = open_noon()
+  tab.resize(390, 800)
+  (start, end) = (pixel(tab, 2, 0), pixel(tab, 2, 2))
+  tab.finger_down(css(".scene"), start.0, start.1)
+  tab.finger_move(css(".scene"), end.0, end.1)
+  tab.cancel_touch()
+  point_at_corner(tab, 2, 3)
+  expect traced(tab) == [(2, 0), (2, 1), (2, 2)]
+  expect not tab.overflows_horizontally(css("html"))
+}
+
+test "Enter takes a step, and moves the focus to the next choice" {
+  tab = open_noon()
+  tab.press_in("Pass between Bisi and Coco", "enter")
+  expect tab.is_focused("Pass between Bisi and Fatou")
+  tab.press("enter")
+  expect traced(tab) == [(2, 0), (2, 1), (1, 1)]
 }

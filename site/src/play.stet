@@ -1,11 +1,17 @@
 // The game that's on the screen, and everything that the player can do to it.
 import ./rules/game { Game }
 import ./rules/market { Market, Seed }
+import ./rules/plan { Junction }
 import ./rules/prints { Print }
+import ./rules/route { Route }
 import ./rules/squares { Square }
 
 pub var current = Game(Market(:morning, 1))
 pub var held = @current.market.gossip.finest()
+
+// The route that's being traced, and whether the last attempt to lengthen it was refused.
+pub var path = Route(:morning)
+pub var is_blocked = false
 
 pub live gossip = @current.market.gossip
 pub live square = @gossip.square
@@ -15,6 +21,32 @@ pub live stall_count = @gossip.stock.size
 pub fn enter(square: Square, seed: Seed) {
   @current = Game(Market(square, seed))
   @held = @gossip.finest()
+  clear_route()
 }
 
 pub fn pick_up(cloth: Print) { @held = cloth }
+
+fn set_path(traced: Route) {
+  @path = traced
+  @is_blocked = false
+}
+
+pub fn clear_route() { set_path(Route(@square)) }
+
+pub fn step_back() {
+  @path.step_back()
+  @is_blocked = false
+}
+
+pub fn head_for(junction: Junction) {
+  // Someone who has reached a gate can still change their mind.
+  var inside = copy @path
+  if inside.leads_out() { inside.step_back() }
+  if inside.led_to(junction) is some(traced) { set_path(traced) } else { @is_blocked = true }
+}
+
+// A drag may skip one junction, but brushing against a distant one changes nothing.
+pub fn drag_to(junction: Junction) {
+  traced = @path.led_to(junction) else return
+  if traced.stops.size - @path.stops.size is -1 | 1 | 2 { set_path(traced) }
+}

@@ -6,6 +6,7 @@ import ../art/skyline { Skyline, Trees }
 import ../art/stall { Booth }
 import ../art/watercolor { Sheet }
 import ../play
+import ./waymarks { Waymarks }
 
 const at_throne = "translate(550 252)"
 
@@ -29,5 +30,6 @@ pub view Scene() {
         </g>
       }
     </Sheet>
+    <Waymarks/>
   </section>
 }

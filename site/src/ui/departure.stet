@@ -1,0 +1,48 @@
+// The controls for making an exit.
+import icons { Icon }
+import ../play
+
+pub view Departure() {
+  <section>
+    <h2>"Choose your way out"</h2>
+    <p class="prompt" role="status">{prompt()}</p>
+    <div class="buttons">
+      <button
+        class="icon"
+        aria-label="Step back"
+        title="Step back"
+        disabled={not play.path.is_begun()}
+        on.click={play.step_back()}
+      >
+        <Icon name={icons.undo_2}/>
+      </button>
+      <button
+        class="icon"
+        aria-label="Rub out the route"
+        title="Rub out the route"
+        disabled={not play.path.is_begun()}
+        on.click={play.clear_route()}
+      >
+        <Icon name={icons.eraser}/>
+      </button>
+    </div>
+  </section>
+}
+
+fn prompt() -> Text {
+  if play.is_blocked {
+    return "Not that way. You’d have to cross your own path to get out, and you have your dignity."
+  }
+
+  if play.path.gate() is some(gate) {
+    chances = play.path.gaps().count(gap => gap is not none)
+    if chances == 0 {
+      return "This way to {gate} never passes between two stalls, so you’d learn nothing."
+    }
+
+    return "This way to {gate} passes between {chances.with_noun("pair", "pairs")} of stalls."
+  }
+
+  if play.path.is_begun() { return "Keep going until you reach one of the four gates." }
+  "Tap or drag along the dots, from the queen to a gate. She can only cry out as you pass under bunting."
+}

@@ -1,0 +1,88 @@
+// The route that's being traced, and a button at each junction to trace it by.
+import ../art/shapes
+import ../art/watercolor { Sheet }
+import ../names
+import ../play
+import ../rules/plan { Junction }
+import ../rules/vector { Vector }
+
+// How close a drag has to come to a junction, in the picture's units.
+const reach = 46.0
+
+pub view Waymarks() {
+  var is_pressed = false
+
+  // A drag ends with a click on the junction that it began at, which mustn't cut the route back.
+  var ignores_click = false
+  live next_steps = play.path.next_steps()
+
+  fn press(junction: Junction) {
+    play.head_for(junction)
+    @is_pressed = true
+    @ignores_click = false
+  }
+
+  fn drag_over(point: Vector) {
+    junction =
+      play.square.plan().junctions.find_where(at => at.distance_to(point) < reach) else return
+    if junction != play.path.end() { @ignores_click = true }
+    play.drag_to(junction)
+  }
+
+  <Sheet>
+    <path class="halo" d={shapes.line(play.path.points())}/>
+    <path class="traced dye-{play.held.dye.name}" d={shapes.line(play.path.points())}/>
+  </Sheet>
+  <div
+    class="waymarks dye-{play.held.dye.name}"
+    role="group"
+    aria-label="Your route"
+    on.pointermove={
+      if @is_pressed {
+        drag_over(Vector(event.x, event.y) * (shapes.width / event.width))
+      }
+    }
+    on.pointerup={@is_pressed = false}
+    on.pointercancel={@is_pressed = false}
+  >
+    for junction, point in play.square.plan().junctions key junction {
+      is_next = @next_steps.has(junction)
+      <button
+        class="plain waymark"
+        id="junction-{junction}"
+        class.next={is_next}
+        class.taken={play.path.stops.has(junction)}
+        style.left="{100.0 * point.x / shapes.width}%"
+        style.top="{100.0 * point.y / shapes.height}%"
+        tabindex={if is_next { 0 } else { -1 }}
+        aria-label={label(junction, is_next)}
+        on.pointerdown={if event.button == 0 { press(junction) }}
+        on.pointermove={}
+        on.click={
+          if event.click_count == 0 {
+            step_by_keyboard(junction)
+          } else if not @ignores_click {
+            play.head_for(junction)
+          }
+        }
+      ></button>
+    }
+  </div>
+}
+
+// The focus moves on to the next choice, so that Tab and Enter are enough to trace a route.
+fn step_by_keyboard(junction: Junction) {
+  play.head_for(junction)
+  match play.path.next_steps().min() {
+    some(next) => Window.focus("junction-{next}")
+    none => Window.focus("storm-off")
+  }
+}
+
+fn label(junction: Junction, is_next: Bool) -> Text {
+  layout = play.square.plan()
+  if layout.gates.get(junction) is some(gate) { return "Leave by {gate}" }
+  if not is_next { return "Head for corner {junction + 1}" }
+  if layout.gap(play.path.end(), junction) is some(gap) { return "Pass between {names.pair(gap)}" }
+  "Go round the outside of {names.rival(layout.stalls_beside(play.path.end(), junction)[0])}"
+}
