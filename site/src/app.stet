@@ -4,6 +4,7 @@ import ./play
 import ./ui/cloths { Cloths, Goal }
 import ./ui/departure { Departure }
 import ./ui/masthead { Masthead }
+import ./ui/notebook { Notebook }
 import ./ui/scene { Scene }
 
 view Page() {
@@ -16,6 +17,7 @@ view Page() {
         <Goal/>
         <Cloths/>
         <Departure/>
+        <Notebook/>
       </div>
     </main>
   </div>

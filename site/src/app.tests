@@ -1,4 +1,4 @@
-import test_tabs { BrowserTab, css, open_tab }
+import test_tabs { BrowserTab, css, open_tab, wait }
 
 with test_tabs
 
@@ -112,4 +112,65 @@ test "Enter takes a step, and moves the focus to the next choice" {
   expect tab.is_focused("Pass between Bisi and Fatou")
   tab.press("enter")
   expect traced(tab) == [(2, 0), (2, 1), (1, 1)]
+}
+
+// In noon's first market, Fatou has the twin, which is scarlet fans. Jojo has emerald fans, and
+// Kemi has scarlet cowries.
+const round_by_the_east: List<Text> = [
+  "Pass between Bisi and Coco", "Pass between Coco and Gifty", "Pass between Gifty and Hawa",
+  "Pass between Gifty and Kemi", "Pass between Fatou and Jojo", "Leave by Drum Gate",
+]
+
+fn set_off(tab: BrowserTab, cloth: Str, steps: [Text]) {
+  tab.click("Pick up {cloth}")
+  for step in steps { tab.click(step) }
+  tab.click("An outrage! Storm off")
+}
+
+fn rehearse(tab: BrowserTab, cloth: Str, steps: [Text]) {
+  set_off(tab, cloth, steps)
+  wait(15s)
+}
+
+fn stalls_with(tab: BrowserTab, mark: Str) -> List<Int> {
+  List.filled_by(13, i => i).filter(i => tab.count(css("#stall-{i} {mark}")) > 0)
+}
+
+test "one route gets a different call for each cloth, and the notebook has them all" {
+  tab = open_noon()
+  for cloth in ["scarlet suns", "violet fans", "gold cowries"] {
+    rehearse(tab, cloth, round_by_the_east)
+  }
+
+  rehearse(tab, "emerald fish", ["Pass between Bisi and Coco", "Leave by Salt Gate"])
+  expect tab.texts(css(".heard")) == [
+    "Cried between Gifty and Kemi. Silent at Bisi, Coco, Gifty, Hawa.",
+    "Cried between Fatou and Jojo. Silent at Bisi, Coco, Gifty, Hawa, Kemi.",
+    "Cried between Gifty and Kemi. Silent at Bisi, Coco, Gifty, Hawa.",
+    "Let you go. Silent at Bisi, Coco, Dede, Gifty, Hawa.",
+  ]
+  expect stalls_with(tab, ".cry") == [5, 9, 10]
+  expect stalls_with(tab, ".silence .dye-violet") == [1, 2, 6, 7, 10]
+  expect tab.is_visible("0 exits left") and tab.count(css(".waymark")) == 0
+}
+
+test "the dye is the cloth's color, and stops under the bunting where she cried" {
+  tab = open_noon()
+  expect tab.is_disabled("An outrage! Storm off") and tab.is_visible("4 exits left")
+  rehearse(tab, "violet fans", round_by_the_east)
+  edge = points_of(tab, ".wash.dye-violet path.pigment")
+
+  // The outline goes out along one side and back along the other, so its middle is the trail's end.
+  (x, y) = edge[edge.size / 2]
+  expect (x - 447).abs() < 30 and (y - 646).abs() < 30
+  expect edge.any(point => point.0 > 730) and edge.all(point => point.0 > 417 and point.1 < 676)
+}
+
+test "a notebook entry picks out its own dye" {
+  tab = open_noon()
+  for cloth in ["scarlet suns", "violet fans"] { rehearse(tab, cloth, round_by_the_east) }
+  tab.click(css(".notebook li:first-child button"))
+  expect tab.count(css(".faded")) == 1 and tab.count(css(".faded .wash.dye-violet")) == 1
+  tab.click(css(".notebook li:first-child button"))
+  expect tab.count(css(".faded")) == 0
 }

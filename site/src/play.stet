@@ -13,14 +13,20 @@ pub var held = @current.market.gossip.finest()
 pub var path = Route(:morning)
 pub var is_blocked = false
 
+// The exit whose dye is picked out from the others.
+pub var spotlight: Int? = none
+
 pub live gossip = @current.market.gossip
 pub live square = @gossip.square
 pub live seed = @current.market.seed
 pub live stall_count = @gossip.stock.size
+pub live exits = @current.exits
+pub live can_trace = @current.exits_left() > 0
 
 pub fn enter(square: Square, seed: Seed) {
   @current = Game(Market(square, seed))
   @held = @gossip.finest()
+  @spotlight = none
   clear_route()
 }
 
@@ -49,4 +55,14 @@ pub fn head_for(junction: Junction) {
 pub fn drag_to(junction: Junction) {
   traced = @path.led_to(junction) else return
   if traced.stops.size - @path.stops.size is -1 | 1 | 2 { set_path(traced) }
+}
+
+pub fn storm_off() {
+  if not @current.storm_off(@held, @path) { return }
+  @spotlight = none
+  clear_route()
+}
+
+pub fn toggle_spotlight(index: Int) {
+  @spotlight = if @spotlight == index { none } else { index }
 }

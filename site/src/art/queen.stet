@@ -5,7 +5,7 @@ import ./cloth { CutFrom }
 pub type Mood = serene | wary | crying | saluting
 
 pub view Pavilion(cloths: List<Print>) {
-  <g filter="url(#damp)">
+  <g filter="url(#dry)">
     <path class="rug" d="M-150 -22H150L172 6H-172Z"/>
   </g>
   <path class="curtain" d="M-112 -176H112L122 -20H-122Z"/>

@@ -11,6 +11,7 @@ pub view Sheet(children: view()) {
 
 pub view Filters() {
   <Paint id="wet" wobble={16} thinnest={0.0} rim={4}/>
+  <Paint id="dye" wobble={11} thinnest={0.2} rim={2}/>
   <Paint id="damp" wobble={6} thinnest={0.28} rim={2}/>
   <filter id="dry" color-interpolation-filters="sRGB">
     <feTurbulence type="fractalNoise" baseFrequency="0.03" numOctaves="2"/>
@@ -19,9 +20,18 @@ pub view Filters() {
   </filter>
 }
 
-// Paint wanders from its outline, dries unevenly, and pools along its edge.
+// Paint wanders from its outline, dries unevenly, and pools along its edge. It covers the whole
+// sheet, since a straight stroke has almost no box of its own.
 view Paint(id: HtmlName, wobble: Int, thinnest: F64, rim: Int) {
-  <filter id={id} x="-20%" y="-20%" width="140%" height="140%" color-interpolation-filters="sRGB">
+  <filter
+    id={id}
+    filterUnits="userSpaceOnUse"
+    x="0"
+    y="0"
+    width={shapes.width}
+    height={shapes.height}
+    color-interpolation-filters="sRGB"
+  >
     <feTurbulence type="fractalNoise" baseFrequency="0.028" numOctaves="4" result="noise"/>
     <feDisplacementMap
       in="SourceGraphic"

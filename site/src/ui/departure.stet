@@ -8,6 +8,14 @@ pub view Departure() {
     <p class="prompt" role="status">{prompt()}</p>
     <div class="buttons">
       <button
+        id="storm-off"
+        class="primary"
+        disabled={not play.path.leads_out()}
+        on.click={play.storm_off()}
+      >
+        "An outrage! Storm off"
+      </button>
+      <button
         class="icon"
         aria-label="Step back"
         title="Step back"
@@ -30,6 +38,10 @@ pub view Departure() {
 }
 
 fn prompt() -> Text {
+  if play.current.exits_left() == 0 {
+    return "Nobody would believe another exit. It’s time to stride to the stall that you suspect."
+  }
+
   if play.is_blocked {
     return "Not that way. You’d have to cross your own path to get out, and you have your dignity."
   }

@@ -1,1 +1,3 @@
 .scene { position: relative; aspect-ratio: 1100 / 950; user-select: none; }
+.dried { position: absolute; inset: 0; transition: opacity 0.3s; pointer-events: none; }
+.faded { opacity: 0.12; }

@@ -1,0 +1,45 @@
+// The exits so far, in words.
+import ../art/cloth { Swatch }
+import ../names
+import ../play
+import ../rules/queen { Exit }
+
+pub view Notebook() {
+  live left = play.square.exits_allowed - play.exits.size
+
+  <section class="notebook">
+    <h2>"What she let slip" <small>"{@left.with_noun("exit", "exits")} left"</small></h2>
+    <ol>
+      for index, exit in play.exits key index { <li><Entry exit={exit} index={index}/></li> }
+    </ol>
+    if play.exits.is_empty() {
+      <p>
+        "Nothing yet. She always calls you back at the first true threat, and she never bluffs, so her silences tell you as much as her shouts."
+      </p>
+    }
+  </section>
+}
+
+view Entry(exit: Exit, index: Int) {
+  live quiet = List
+    .filled_by(play.stall_count, stall => stall)
+    .filter(stall => exit.finding(stall) == :silence)
+
+  <button
+    class="plain"
+    title="Pick out this exit’s dye"
+    aria-pressed={play.spotlight == index}
+    on.click={play.toggle_spotlight(index)}
+  >
+    <span class="ordinal">{index + 1}</span>
+    <Swatch print={exit.cloth}/>
+    <span class="heard">
+      if exit.cry_gap() is some(gap) {
+        <strong>"Cried between {names.pair(gap)}."</strong>
+      } else {
+        <strong>"Let you go."</strong>
+      }
+      if not @quiet.is_empty() { " Silent at {@quiet.map(names.rival).join(", ")}." }
+    </span>
+  </button>
+}
