@@ -27,7 +27,8 @@ h2 { margin: 0 0 0.25rem; color: var(--clay); font-size: 1.15rem; font-style: it
 /* A prompt keeps room for two lines, so that the buttons below it stay where they are. */
 .prompt { min-height: 2lh; margin: 0 0 0.4rem; font-size: 0.92rem; line-height: 1.25; }
 .buttons { display: flex; gap: 0.4rem; }
-.buttons > :not(.icon) { flex: auto; }
+.buttons > :first-child:not(.icon) { flex: auto; }
+section:focus { outline: none; }
 
 .dye-indigo { --dye: #27399b; }
 .dye-scarlet { --dye: #d62a1e; }

@@ -129,7 +129,7 @@ fn set_off(tab: BrowserTab, cloth: Str, steps: [Text]) {
 
 fn rehearse(tab: BrowserTab, cloth: Str, steps: [Text]) {
   set_off(tab, cloth, steps)
-  wait(15s)
+  tab.click("Hurry")
 }
 
 fn stalls_with(tab: BrowserTab, mark: Str) -> List<Int> {
@@ -173,4 +173,40 @@ test "a notebook entry picks out its own dye" {
   expect tab.count(css(".faded")) == 1 and tab.count(css(".faded .wash.dye-violet")) == 1
   tab.click(css(".notebook li:first-child button"))
   expect tab.count(css(".faded")) == 0
+}
+
+test "nothing gives the call away until you've walked that far" {
+  tab = open_noon()
+  set_off(tab, "violet fans", round_by_the_east)
+  wait(2s)
+  expect tab.count(css(".heard, .wash, .finding, .ending, .crying")) == 0
+  expect tab.is_disabled("Pick up scarlet suns") and tab.count(css(".waymark")) == 0
+  wait(2s)
+  expect tab.count(css(".heard")) == 1 and tab.count(css(".crying")) == 1
+  wait(3s)
+  expect tab.count(css(".serene")) == 1 and tab.count(css(".billows")) == 0
+}
+
+test "a double click spends one exit" {
+  tab = open_noon()
+  tab.click("Leave by Drum Gate")
+  tab.double_click("An outrage! Storm off")
+  wait(10s)
+  expect tab.is_visible("3 exits left")
+}
+
+test "leaving for another square in the middle of a walk ends the walk" {
+  tab = open_noon()
+  set_off(tab, "violet fans", round_by_the_east)
+  wait(1500ms)
+  tab.click("Morning")
+  wait(5s)
+  expect tab.is_visible("3 exits left") and tab.count(css(".wash, .billows")) == 0
+}
+
+test "with reduced motion, the result comes at once" {
+  tab = open_noon()
+  tab.set_reduced_motion(true)
+  set_off(tab, "violet fans", round_by_the_east)
+  expect tab.count(css(".heard")) == 1
 }

@@ -20,10 +20,19 @@ pub view Wash(exit: Exit, index: Int) {
         <Emblem motif={exit.cloth.motif}/>
       </g>
     }
-    <g class="ending" transform={shapes.moved_to(@walked.end())}>
-      if exit.call is none { <circle r="12"/> } else { <path d={shapes.burst(20.0)}/> }
-      <text y="6">{index + 1}</text>
-    </g>
+  </g>
+}
+
+// An exit's number is in a burst where she cried out, or else on the gate that you left by.
+pub view Ending(exit: Exit, index: Int) {
+  live lift = if exit.call is none { Vector(F64(16 * index - 32), -34.0) } else { Vector(0.0, 0.0) }
+
+  <g
+    class="ending dye-{exit.cloth.dye.name}"
+    transform={shapes.moved_to(Trail.of_exit(exit, index).end() + @lift)}
+  >
+    if exit.call is none { <circle r="12"/> } else { <path d={shapes.burst(20.0)}/> }
+    <text y="6">{index + 1}</text>
   </g>
 }
 

@@ -2,6 +2,7 @@
 import ../art/cloth { CutFrom, Swatch }
 import ../play
 import ../rules/prints { Print }
+import ../walk
 
 pub view Goal() {
   <p class="goal">
@@ -28,6 +29,7 @@ view Cloth(print: Print) {
     class="plain cloth"
     aria-label="Pick up {print.name()}"
     aria-pressed={print == play.held}
+    disabled={walk.is_under_way and print != play.held}
     on.click={play.pick_up(print)}
   >
     <svg viewBox="0 0 96 84" aria-hidden="true">

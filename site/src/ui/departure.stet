@@ -1,43 +1,59 @@
 // The controls for making an exit.
 import icons { Icon }
 import ../play
+import ../walk
 
 pub view Departure() {
-  <section>
+  <section tabindex="-1">
     <h2>"Choose your way out"</h2>
     <p class="prompt" role="status">{prompt()}</p>
-    <div class="buttons">
-      <button
-        id="storm-off"
-        class="primary"
-        disabled={not play.path.leads_out()}
-        on.click={play.storm_off()}
-      >
-        "An outrage! Storm off"
-      </button>
-      <button
-        class="icon"
-        aria-label="Step back"
-        title="Step back"
-        disabled={not play.path.is_begun()}
-        on.click={play.step_back()}
-      >
-        <Icon name={icons.undo_2}/>
-      </button>
-      <button
-        class="icon"
-        aria-label="Rub out the route"
-        title="Rub out the route"
-        disabled={not play.path.is_begun()}
-        on.click={play.clear_route()}
-      >
-        <Icon name={icons.eraser}/>
-      </button>
-    </div>
+    <RouteButtons/>
   </section>
 }
 
+view RouteButtons() {
+  <div class="buttons">
+    <button
+      id="storm-off"
+      class="primary"
+      disabled={not play.path.leads_out()}
+      on.click={play.storm_off()}
+    >
+      "An outrage! Storm off"
+    </button>
+    if walk.is_under_way {
+      <button class="hurry" autofocus on.click={walk.hurry()}>"Hurry"</button>
+    } else {
+      <Erasers/>
+    }
+  </div>
+}
+
+view Erasers() {
+  <div class="buttons">
+    <button
+      class="icon"
+      aria-label="Step back"
+      title="Step back"
+      disabled={not play.path.is_begun()}
+      on.click={play.step_back()}
+    >
+      <Icon name={icons.undo_2}/>
+    </button>
+    <button
+      class="icon"
+      aria-label="Rub out the route"
+      title="Rub out the route"
+      disabled={not play.path.is_begun()}
+      on.click={play.clear_route()}
+    >
+      <Icon name={icons.eraser}/>
+    </button>
+  </div>
+}
+
 fn prompt() -> Text {
+  if walk.is_under_way { return "Chin up, and don’t look back. Listen…" }
   if play.current.exits_left() == 0 {
     return "Nobody would believe another exit. It’s time to stride to the stall that you suspect."
   }

@@ -1,42 +1,76 @@
 // The picture of the market, from the ground up.
 import ../art/ground { Bunting, Gates, Ground }
-import ../art/queen { Pavilion, Queen }
+import ../art/queen { Mood, Pavilion, Queen }
 import ../art/shapes
 import ../art/skyline { Skyline, Trees }
 import ../art/stall { Booth }
-import ../art/wash { Findings, Wash }
+import ../art/walker { Figure, Walker }
+import ../art/wash { Ending, Findings, Stain, Wash }
 import ../art/watercolor { Sheet }
 import ../play
+import ../rules/vector { Vector }
+import ../walk
 import ./waymarks { Waymarks }
 
 const at_throne = "translate(550 252)"
+const haggling_spot = Vector(470.0, 278.0)
 
 pub view Scene() {
   <section class="scene" aria-label={play.square.title}>
-    <Sheet>
-      <Skyline square={play.square} seed={play.seed}/>
-      <Ground square={play.square}/>
-      <Trees square={play.square}/>
-      <Bunting square={play.square}/>
-      <g transform={at_throne}><Pavilion cloths={play.gossip.cloths}/></g>
-    </Sheet>
-    <Sheet>
-      <g transform={at_throne}><Queen finest={play.gossip.finest()} mood={:serene}/></g>
-    </Sheet>
+    <Backdrop/>
+    <Sheet><g transform={at_throne}><Queen finest={play.gossip.finest()} mood={mood()}/></g></Sheet>
     for index, exit in play.exits key index {
-      <div class="dried" class.faded={(play.spotlight else index) != index}>
+      <div class="dried" class.faded={is_faded(index)}>
         <Sheet><Wash exit={exit} index={index}/></Sheet>
       </div>
     }
+    <Stalls/>
     <Sheet>
-      <Gates square={play.square}/>
-      for i in 0..play.stall_count {
-        <g id="stall-{i}" transform={shapes.moved_to(play.square.plan().center_of(i))}>
-          <Booth square={play.square} stall={i}/>
-          <Findings stall={i} exits={play.exits}/>
-        </g>
+      for index, exit in play.exits if not is_faded(index) key index {
+        <Ending exit={exit} index={index}/>
       }
     </Sheet>
+    <Sheet><You/></Sheet>
     if play.can_trace { <Waymarks/> }
   </section>
+}
+
+fn is_faded(index: Int) -> Bool { (play.spotlight else index) != index }
+
+fn mood() -> Mood {
+  if walk.is_under_way { return :wary }
+  if walk.beat == :halted and play.exits.last()?.call is not none { :crying } else { :serene }
+}
+
+view Backdrop() {
+  <Sheet>
+    <Skyline square={play.square} seed={play.seed}/>
+    <Ground square={play.square}/>
+    <Trees square={play.square}/>
+    <Bunting square={play.square}/>
+    <g transform={at_throne}><Pavilion cloths={play.gossip.cloths}/></g>
+  </Sheet>
+}
+
+view Stalls() {
+  <Sheet>
+    <Gates square={play.square}/>
+    for i in 0..play.stall_count {
+      <g id="stall-{i}" transform={shapes.moved_to(play.square.plan().center_of(i))}>
+        <Booth square={play.square} stall={i}/>
+        <Findings stall={i} exits={play.exits}/>
+      </g>
+    }
+  </Sheet>
+}
+
+view You() {
+  if walk.course is some(course) {
+    if walk.is_under_way {
+      <Stain cloth={play.held} points={course.points_within(walk.paces)} index={play.exits.size}/>
+    }
+    <Walker print={play.held} course={course} paces={walk.paces} is_moving={walk.beat == :walking}/>
+  } else {
+    <Figure print={play.held} at={haggling_spot}/>
+  }
 }
