@@ -6,13 +6,14 @@ import ./ui/departure { Departure }
 import ./ui/masthead { Masthead }
 import ./ui/notebook { Notebook }
 import ./ui/scene { Scene }
+import ./ui/speech { Speech }
 
 view Page() {
   <div class="page">
     <Definitions/>
     <Masthead/>
     <main>
-      <div class="stage"><Scene/></div>
+      <div class="stage"><Speech/><Scene/></div>
       <div class="panel">
         <Goal/>
         <Cloths/>

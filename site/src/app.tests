@@ -210,3 +210,14 @@ test "with reduced motion, the result comes at once" {
   set_off(tab, "violet fans", round_by_the_east)
   expect tab.count(css(".heard")) == 1
 }
+
+test "her protest names both stalls, and she says nothing if she lets you go" {
+  tab = open_noon()
+  expect tab.has_text(css(".hers"), "scarlet fans")
+  set_off(tab, "violet fans", round_by_the_east)
+  expect tab.count(css(".yours")) == 1 and tab.count(css(".hers")) == 0
+  tab.click("Hurry")
+  expect tab.has_text(css(".hers"), "Fatou and Jojo")
+  rehearse(tab, "emerald fish", ["Leave by Salt Gate"])
+  expect tab.count(css(".aside")) == 1 and tab.count(css(".hers")) == 0
+}
