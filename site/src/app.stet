@@ -7,6 +7,8 @@ import ./ui/masthead { Masthead }
 import ./ui/notebook { Notebook }
 import ./ui/scene { Scene }
 import ./ui/speech { Speech }
+import ./ui/stride { Stride }
+import ./ui/verdict { Verdict }
 
 view Page() {
   <div class="page">
@@ -15,9 +17,14 @@ view Page() {
     <main>
       <div class="stage"><Speech/><Scene/></div>
       <div class="panel">
-        <Goal/>
-        <Cloths/>
-        <Departure/>
+        match play.current.accused {
+          some(stall) => if play.is_unveiled { <Verdict accused={stall}/> } else { <Goal/> }
+          none => {
+            <Goal/>
+            <Cloths/>
+            if play.is_choosing { <Stride/> } else { <Departure/> }
+          }
+        }
         <Notebook/>
       </div>
     </main>

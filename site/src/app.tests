@@ -221,3 +221,58 @@ test "her protest names both stalls, and she says nothing if she lets you go" {
   rehearse(tab, "emerald fish", ["Leave by Salt Gate"])
   expect tab.count(css(".aside")) == 1 and tab.count(css(".hers")) == 0
 }
+
+fn stride_to(tab: BrowserTab, rival: Str) {
+  tab.click("I know who has the twin")
+  tab.click("Suspect {rival}")
+  tab.click("Stride to {rival}")
+  expect tab.count(css(".bolt, .verdict")) == 0
+  wait(5s)
+}
+
+const past_fatou: List<Text> = ["Pass between Bisi and Coco", "Leave by Kola Gate"]
+
+test "deducing the twin halves the price, and every bolt is shown" {
+  tab = open_noon()
+  for cloth in ["scarlet suns", "violet fans"] { rehearse(tab, cloth, past_fatou) }
+  stride_to(tab, "Fatou")
+  expect tab.texts(css(".verdict p")) == [
+    "86,000 43,000 francs",
+    "The twin was under Fatou’s counter.",
+    "You left nothing to luck, and used 2 of your 4 exits.",
+  ]
+  expect tab.is_visible("Half price!") and tab.count(css(".saluting")) == 1
+  expect stalls_with(tab, ".radiance") == [5] and tab.count(css(".bolt")) == 12
+  expect tab.attribute(css("#stall-10 .bolt"), "data-print") == "scarlet cowries"
+}
+
+test "a lucky guess halves the price too, and is called what it is" {
+  tab = open_noon()
+  stride_to(tab, "Fatou")
+  expect tab.is_visible("43,000 francs")
+  expect tab.is_visible("It was a lucky guess, since 12 stalls could still have had it.")
+}
+
+test "a wrong stride costs the full price, and ends the game" {
+  tab = open_noon()
+  rehearse(tab, "scarlet suns", past_fatou)
+  stride_to(tab, "Bisi")
+  expect tab.texts(css(".verdict p")) == [
+    "86,000 francs",
+    "Bisi had only turquoise ripples. The twin was under Fatou’s counter.",
+    "What you’d heard had already ruled Bisi out.",
+  ]
+  expect tab.count(css(".scene button, .saluting")) == 0
+}
+
+test "second thoughts keep the route and the chalk, but not the suspect" {
+  tab = open_noon()
+  for step in ["Chalk out Ama", "Chalk out Ife", "Chalk out Ama", "Pass between Bisi and Coco"] {
+    tab.click(step)
+  }
+
+  for step in ["I know who has the twin", "Suspect Dede", "Not yet"] { tab.click(step) }
+  expect stalls_with(tab, ".chalk") == [8] and traced(tab) == [(2, 0), (2, 1)]
+  tab.click("I know who has the twin")
+  expect tab.is_disabled("Stride to …")
+}

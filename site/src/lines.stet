@@ -73,3 +73,30 @@ pub fn indifference(turn: Int) -> Text {
     turn,
   )
 }
+
+pub fn challenge(stall: Stall) -> Text {
+  "Keep it, madam. I believe that {names.rival(stall)} has something to show me."
+}
+
+pub fn salute(stall: Stall, turn: Int) -> Text {
+  rival = names.rival(stall)
+  pick(
+    [
+      "Not one more step toward {rival}! In forty years, nobody has read me so. Sit beside me, my equal.",
+      "Leave {rival} in peace, you magnificent crocodile. Today this market has two queens.",
+      "So you know about {rival}. I salute you, as one queen to another. Am I invited?",
+    ],
+    turn,
+  )
+}
+
+pub fn gloat(stall: Stall, bolt: Print, turn: Int) -> Text {
+  rival = names.rival(stall)
+  pick(
+    [
+      "Do give {rival} my love. Such brave {bolt.name()}! My price, I think you remember.",
+      "To a wedding, in {rival}’s {bolt.name()}? Come, my darling. Bring the whole purse.",
+    ],
+    turn,
+  )
+}

@@ -2,10 +2,11 @@
 import ./art/trail { Trail }
 import ./rules/game { Game }
 import ./rules/market { Market, Seed }
-import ./rules/plan { Junction }
+import ./rules/plan { Junction, Stall }
 import ./rules/prints { Print }
 import ./rules/route { Route }
 import ./rules/squares { Square }
+import ./rules/vector { Vector }
 import ./walk
 
 pub var current = Game(Market(:morning, 1))
@@ -18,20 +19,30 @@ pub var is_blocked = false
 // The exit whose dye is picked out from the others.
 pub var spotlight: Int? = none
 
+// The stalls that the player has crossed out, rightly or not.
+pub var chalked = Set<Stall>()
+
+pub var is_choosing = false
+pub var suspect: Stall? = none
+
 pub live gossip = @current.market.gossip
 pub live square = @gossip.square
 pub live seed = @current.market.seed
 pub live stall_count = @gossip.stock.size
-pub live can_trace = @current.exits_left() > 0 and not walk.is_under_way
+pub live is_deciding = not @current.is_over() and not walk.is_under_way
+pub live can_trace = @is_deciding and not @is_choosing and @current.exits_left() > 0
+pub live is_storming = not @current.is_over() and walk.is_under_way
+pub live is_unveiled = @current.is_over() and not walk.is_under_way
 
 // These are the exits that the player has seen to the end.
-pub live exits =
-  @current.exits[..@current.exits.size - (if walk.is_under_way { 1 } else { 0 })].list()
+pub live exits = @current.exits[..@current.exits.size - (if @is_storming { 1 } else { 0 })].list()
 
 pub fn enter(square: Square, seed: Seed) {
   walk.return_to_queen()
   @current = Game(Market(square, seed))
   @held = @gossip.finest()
+  @chalked = Set<Stall>()
+  stop_choosing()
   @spotlight = none
   clear_route()
 }
@@ -76,7 +87,7 @@ pub fn storm_off() {
 }
 
 task come_back {
-  run while walk.beat == :halted
+  run while walk.beat == :halted and not @current.is_over()
 
   await sleep(2400ms)
   walk.return_to_queen()
@@ -84,4 +95,26 @@ task come_back {
 
 pub fn toggle_spotlight(index: Int) {
   @spotlight = if @spotlight == index { none } else { index }
+}
+
+pub fn toggle_chalk(stall: Stall) {
+  if @chalked.has(stall) { @chalked.swap_remove(stall) } else { @chalked.add(stall) }
+}
+
+pub fn begin_choosing() { @is_choosing = true }
+pub fn choose(stall: Stall) { @suspect = stall }
+
+pub fn stop_choosing() {
+  @is_choosing = false
+  @suspect = none
+}
+
+pub fn stride() {
+  stall = @suspect else return
+  @current.stride_to(stall)
+  @held = @gossip.finest()
+  @spotlight = none
+  stop_choosing()
+  counter = @square.plan().center_of(stall) + Vector(-72.0, 44.0)
+  walk.perform(Trail.through(Route.to_stall(@square, stall).points() + [counter]))
 }

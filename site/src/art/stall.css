@@ -22,6 +22,8 @@
 .features { fill: none; stroke: #2a140a; stroke-width: 1.5; }
 .glow { fill: #fff3b0; opacity: 0.65; }
 .lantern { fill: #ffd76a; }
+.chalk rect { fill: var(--paper); opacity: 0.55; }
+.chalk path { fill: none; stroke: var(--faded-ink); stroke-width: 7; }
 .name { fill: var(--ink); font-size: 20px; font-weight: 700; text-anchor: middle; }
 
 @media (max-width: 600px) {

@@ -61,3 +61,10 @@ view Seller() {
   <path class="wrap" d="M-10 -15Q-15 -30 -3 -31L4 -30L11 -36L16 -28L10 -25L10 -16Q1 -23 -10 -15Z"/>
   <path class="features" d="M-4 -14h1M3 -14h1M-2 -9q2 1.5 4 0"/>
 }
+
+pub view ChalkCross() {
+  <g class="chalk">
+    <rect x="-62" y="-70" width="124" height="110" rx="26"/>
+    <path d="M-34 -56Q-4 -30 34 2M32 -58Q0 -24 -32 3"/>
+  </g>
+}

@@ -8,6 +8,19 @@ pub view Departure() {
     <h2>"Choose your way out"</h2>
     <p class="prompt" role="status">{prompt()}</p>
     <RouteButtons/>
+    <div class="buttons">
+      <button
+        id="begin-choosing"
+        class.primary={play.current.exits_left() == 0}
+        disabled={not play.is_deciding}
+        on.click={
+          play.begin_choosing()
+          Window.focus("stride")
+        }
+      >
+        "I know who has the twin"
+      </button>
+    </div>
   </section>
 }
 

@@ -3,13 +3,15 @@ import ../art/ground { Bunting, Gates, Ground }
 import ../art/queen { Mood, Pavilion, Queen }
 import ../art/shapes
 import ../art/skyline { Skyline, Trees }
-import ../art/stall { Booth }
+import ../art/stall { Booth, ChalkCross }
+import ../art/unveiling { Bolt, Confetti }
 import ../art/walker { Figure, Walker }
 import ../art/wash { Ending, Findings, Stain, Wash }
 import ../art/watercolor { Sheet }
 import ../play
 import ../rules/vector { Vector }
 import ../walk
+import ./stride { StallButtons }
 import ./waymarks { Waymarks }
 
 const at_throne = "translate(550 252)"
@@ -31,7 +33,9 @@ pub view Scene() {
       }
     </Sheet>
     <Sheet><You/></Sheet>
+    if not play.current.is_over() { <StallButtons/> }
     if play.can_trace { <Waymarks/> }
+    if mood() == :saluting { <Sheet><Confetti cloths={play.gossip.cloths}/></Sheet> }
   </section>
 }
 
@@ -39,6 +43,10 @@ fn is_faded(index: Int) -> Bool { (play.spotlight else index) != index }
 
 fn mood() -> Mood {
   if walk.is_under_way { return :wary }
+  if play.current.is_over() {
+    return if play.current.is_won() { :saluting } else { :serene }
+  }
+
   if walk.beat == :halted and play.exits.last()?.call is not none { :crying } else { :serene }
 }
 
@@ -56,17 +64,28 @@ view Stalls() {
   <Sheet>
     <Gates square={play.square}/>
     for i in 0..play.stall_count {
-      <g id="stall-{i}" transform={shapes.moved_to(play.square.plan().center_of(i))}>
-        <Booth square={play.square} stall={i}/>
+      <g transform={at_stall(i)}><Booth square={play.square} stall={i}/></g>
+    }
+  </Sheet>
+  <Sheet>
+    for i, bolt in play.current.market.bolts key i {
+      <g id="stall-{i}" transform={at_stall(i)}>
+        if play.is_unveiled {
+          <Bolt print={bolt} gossip={play.gossip}/>
+        } else if play.chalked.has(i) {
+          <ChalkCross/>
+        }
         <Findings stall={i} exits={play.exits}/>
       </g>
     }
   </Sheet>
 }
 
+fn at_stall(i: Int) -> Text { shapes.moved_to(play.square.plan().center_of(i)) }
+
 view You() {
   if walk.course is some(course) {
-    if walk.is_under_way {
+    if play.is_storming {
       <Stain cloth={play.held} points={course.points_within(walk.paces)} index={play.exits.size}/>
     }
     <Walker print={play.held} course={course} paces={walk.paces} is_moving={walk.beat == :walking}/>

@@ -2,14 +2,17 @@
 import ../lines
 import ../names
 import ../play
+import ../rules/plan { Stall }
 import ../walk
 
 live turn = 5 * play.seed + 2 * Int(play.square) + play.current.exits.size + 1
 
 pub view Speech() {
   <div class="speech" aria-live="polite">
-    if walk.is_under_way {
-      <p class="bubble yours"><cite>"You"</cite>{lines.outrage(play.held, @turn)}</p>
+    if play.current.accused is some(stall) {
+      <LastWords stall={stall}/>
+    } else if walk.is_under_way {
+      <Yours words={lines.outrage(play.held, @turn)}/>
     } else if play.exits.last() is some(exit) {
       if exit.cry_gap() is some(gap) {
         <Hers shout={lines.shout(@turn)} words={lines.protest(gap, @turn)}/>
@@ -21,6 +24,18 @@ pub view Speech() {
     }
   </div>
 }
+
+view LastWords(stall: Stall) {
+  if walk.is_under_way {
+    <Yours words={lines.challenge(stall)}/>
+  } else if play.current.is_won() {
+    <Hers shout="Half price!" words={lines.salute(stall, @turn)}/>
+  } else {
+    <Hers words={lines.gloat(stall, play.current.market.bolts[stall], @turn)}/>
+  }
+}
+
+view Yours(words: Str) { <p class="bubble yours"><cite>"You"</cite>{words}</p> }
 
 view Hers(words: Str, shout: Str = "") {
   <p class="bubble hers">

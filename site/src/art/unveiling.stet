@@ -1,0 +1,36 @@
+// At the end, every rival brings her bolt out from under the counter.
+import ../rules/market { Gossip }
+import ../rules/prints { Print }
+import ./cloth { CutFrom, Tile }
+import ./shapes
+
+pub view Bolt(print: Print, gossip: Gossip) {
+  <g class="bolt" data-print={print.name()}>
+    if print == gossip.finest() {
+      <path class="radiance" transform="translate(0 -28)" d={shapes.burst(76.0)}/>
+      <CutFrom print={print}>
+        <path d="M-50 -62Q0 -52 50 -62Q46 -28 54 4Q28 16 0 8T-54 4Q-46 -28 -50 -62Z"/>
+      </CutFrom>
+    } else {
+      is_threat = gossip.cloths.any(other => other.resembles(print))
+      <g transform="translate(28 -14) rotate(8) scale({if is_threat { 1.8 } else { 1.2 }})">
+        <Tile print={print}/>
+      </g>
+    }
+  </g>
+}
+
+// Scraps of her cloths rain over the square.
+pub view Confetti(cloths: List<Print>) {
+  for i in 0..44 {
+    <g transform="translate({30 + i * 397 % 1040} 0)">
+      <g
+        class="scrap"
+        style.animation-delay="{i * 173 % 1800}ms"
+        style.animation-duration="{2400 + i * 311 % 1500}ms"
+      >
+        <Tile print={cloths[i % cloths.size]}/>
+      </g>
+    </g>
+  }
+}

@@ -1,0 +1,6 @@
+.verdict { display: grid; gap: 0.4rem; overflow: hidden; padding: 0 1rem 1rem; border: 1px solid var(--rule); border-radius: 14px; background: var(--cream); text-align: center; }
+.verdict > svg { width: calc(100% + 2rem); max-width: none; height: auto; margin: 0 -1rem 0.3rem; }
+h2 { margin: 0; font-size: 1.5rem; }
+p { margin: 0; line-height: 1.25; }
+.price strong { font-size: 2rem; }
+.price del { color: var(--faded-ink); font-size: 1.2rem; }
