@@ -1,3 +1,5 @@
+import site
+import widgets/toasts
 import ./art/cloth { Pattern }
 import ./art/watercolor { Filters }
 import ./play
@@ -9,6 +11,8 @@ import ./ui/scene { Scene }
 import ./ui/speech { Speech }
 import ./ui/stride { Stride }
 import ./ui/verdict { Verdict }
+
+const config = site.Config { base: "./" }
 
 view Page() {
   <div class="page">
@@ -28,6 +32,7 @@ view Page() {
         <Notebook/>
       </div>
     </main>
+    <toasts.ToastList/>
   </div>
 }
 

@@ -1,4 +1,4 @@
-import test_tabs { BrowserTab, css, open_tab, wait }
+import test_tabs { BrowserTab, css, open_blank_tab, open_tab, wait }
 
 with test_tabs
 
@@ -24,8 +24,8 @@ test "the cloth in hand decides which bolts she's said to cry at" {
 }
 
 fn open_noon() -> BrowserTab {
-  tab = open_tab("/")
-  tab.click("Noon")
+  tab = open_tab("/#noon-1")
+  tab.set_frame_rate(10)
   tab
 }
 
@@ -275,4 +275,72 @@ test "second thoughts keep the route and the chalk, but not the suspect" {
   expect stalls_with(tab, ".chalk") == [8] and traced(tab) == [(2, 0), (2, 1)]
   tab.click("I know who has the twin")
   expect tab.is_disabled("Stride to …")
+}
+
+test "a reload in the middle of a walk keeps the exit spent, and keeps the chalk" {
+  tab = open_noon()
+  tab.click("Chalk out Ife")
+  set_off(tab, "violet fans", past_fatou)
+  tab.visit("/")
+  expect tab.address() == "/#noon-1"
+  expect tab.texts(css(".heard")) == ["Cried between Bisi and Fatou. Silent at Bisi, Coco."]
+  expect tab.is_visible("3 exits left") and stalls_with(tab, ".chalk") == [8]
+}
+
+test "a market is reached by its number, and Back returns to the game that was left" {
+  tab = open_noon()
+  rehearse(tab, "violet fans", past_fatou)
+  for (typed, expected) in [("0", "/#noon-1"), ("", "/#noon-1"), ("77", "/#noon-77")] {
+    tab.type("Market number", typed)
+    tab.press("enter")
+    expect tab.address() == expected
+  }
+
+  expect tab.is_visible("4 exits left")
+  tab.back()
+  expect tab.is_visible("3 exits left") and tab.value("Market number") == "1"
+}
+
+test "a bad link and a damaged save lead to the first market" {
+  tab = open_blank_tab()
+  tab.store(:local, "visits", "[oops")
+  tab.visit("/#midnight-3")
+  expect tab.address() == "/#morning-1" and tab.is_visible("3 exits left")
+}
+
+test "two tabs on one market share its exits" {
+  (one, other) = (open_noon(), open_noon())
+  set_off(one, "violet fans", round_by_the_east)
+  set_off(other, "scarlet suns", past_fatou)
+  wait(5s)
+  expect one.is_visible("2 exits left") and other.is_visible("2 exits left")
+  expect one.texts(css(".heard")) == other.texts(css(".heard"))
+}
+
+test "a finished market can be shared, left for the next, or played again" {
+  tab = open_noon()
+  stride_to(tab, "Fatou")
+  tab.click("Dare a friend")
+  expect tab.copied()?.ends_with("/#noon-1") == true
+  for (button, expected) in [
+    ("On to the dusk market", "/#dusk-1"),
+    ("Another noon market", "/#noon-2"),
+  ] {
+    tab.click(button)
+    expect tab.address() == expected and tab.count(css(".bolt")) == 0
+    tab.back()
+  }
+
+  tab.click("Wash the square and replay")
+  tab.reload()
+  expect tab.is_visible("4 exits left") and tab.count(css(".bolt")) == 0
+}
+
+test "the game goes on when nothing can be saved" {
+  tab = open_noon()
+  tab.set_storage_full(true)
+  rehearse(tab, "violet fans", past_fatou)
+  stride_to(tab, "Fatou")
+  tab.click("Another noon market")
+  expect tab.address() == "/#noon-2"
 }

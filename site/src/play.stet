@@ -1,5 +1,6 @@
 // The game that's on the screen, and everything that the player can do to it.
 import ./art/trail { Trail }
+import ./ledger
 import ./rules/game { Game }
 import ./rules/market { Market, Seed }
 import ./rules/plan { Junction, Stall }
@@ -7,6 +8,7 @@ import ./rules/prints { Print }
 import ./rules/route { Route }
 import ./rules/squares { Square }
 import ./rules/vector { Vector }
+import ./rules/visit { Visit }
 import ./walk
 
 pub var current = Game(Market(:morning, 1))
@@ -38,13 +40,34 @@ pub live is_unveiled = @current.is_over() and not walk.is_under_way
 pub live exits = @current.exits[..@current.exits.size - (if @is_storming { 1 } else { 0 })].list()
 
 pub fn enter(square: Square, seed: Seed) {
+  resume(ledger.find(square, seed))
+  save()
+}
+
+pub fn start_over() {
+  resume(Visit { square: @square, seed: @seed })
+  save()
+}
+
+fn resume(saved: Visit) {
   walk.return_to_queen()
-  @current = Game(Market(square, seed))
+  @current = saved.replayed()
   @held = @gossip.finest()
-  @chalked = Set<Stall>()
-  stop_choosing()
+  @chalked = Set.of(saved.chalked)
   @spotlight = none
+  stop_choosing()
   clear_route()
+}
+
+fn progress() -> Visit { Visit { ..Visit.of(@current), chalked: @chalked.keys() } }
+fn save() { ledger.record(progress()) }
+
+task follow_other_tabs {
+  run while ledger.outside_changes > 0
+  restart on ledger.outside_changes
+
+  saved = ledger.find(@square, @seed)
+  if saved != progress() { resume(saved) }
 }
 
 pub fn pick_up(cloth: Print) {
@@ -80,6 +103,7 @@ pub fn drag_to(junction: Junction) {
 
 pub fn storm_off() {
   if not @current.storm_off(@held, @path) { return }
+  save()
   @spotlight = none
   clear_route()
   index = @current.exits.size - 1
@@ -99,6 +123,7 @@ pub fn toggle_spotlight(index: Int) {
 
 pub fn toggle_chalk(stall: Stall) {
   if @chalked.has(stall) { @chalked.swap_remove(stall) } else { @chalked.add(stall) }
+  save()
 }
 
 pub fn begin_choosing() { @is_choosing = true }
@@ -112,6 +137,7 @@ pub fn stop_choosing() {
 pub fn stride() {
   stall = @suspect else return
   @current.stride_to(stall)
+  save()
   @held = @gossip.finest()
   @spotlight = none
   stop_choosing()

@@ -5,6 +5,8 @@ import ./squares { Square }
 
 pub type Seed = Int where 1 <= it <= 999_999, "Markets are numbered from 1 to 999999."
 
+pub fn next_seed(seed: Seed) -> Seed { Seed.of(seed + 1) else 1 }
+
 // What everybody knows. The player is shown all of this.
 pub data Gossip {
   square: Square,

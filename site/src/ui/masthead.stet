@@ -1,5 +1,9 @@
 // The title, and the choice of market.
+import icons { Icon }
+import ../address
+import ../ledger
 import ../play
+import ../rules/market { Seed }
 import ../rules/squares { Square }
 
 pub view Masthead() {
@@ -7,10 +11,32 @@ pub view Masthead() {
     <h1>"The Grand " <em>"Walk Away"</em></h1>
     <nav class="segmented" aria-label="Squares">
       for square in Square.all {
-        <button aria-pressed={square == play.square} on.click={play.enter(square, 1)}>
+        <button
+          aria-pressed={square == play.square}
+          on.click={address.go_to(square, ledger.latest_seed(square))}
+        >
           {square.label}
         </button>
       }
     </nav>
+    <MarketNumber key={play.seed}/>
   </header>
+}
+
+view MarketNumber() {
+  var typed: Seed? = play.seed
+
+  <form on.submit={if @typed is some(seed) { address.go_to(play.square, seed) }}>
+    <label>
+      "No." <input aria-label="Market number" inputmode="numeric" required value={edit @typed}/>
+    </label>
+    <button
+      class="icon"
+      aria-label="Go to this market"
+      title="Go to this market"
+      disabled={@typed == play.seed}
+    >
+      <Icon name={icons.arrow_right}/>
+    </button>
+  </form>
 }

@@ -1,12 +1,17 @@
 // How the haggling ended.
+import browser
+import widgets/toasts
+import ../address
 import ../art/cloth { CutFrom }
+import ../ledger
 import ../names
 import ../play
 import ../rules/deduction
+import ../rules/market
 import ../rules/plan { Stall }
+import ../rules/squares { Square }
 
 pub view Verdict(accused: Stall) {
-  live market = play.current.market
   live is_won = play.current.is_won()
 
   <section class="verdict" tabindex="-1" autofocus>
@@ -19,12 +24,54 @@ pub view Verdict(accused: Stall) {
       if @is_won { "She salutes you as an equal" } else { "She keeps her crown" }
     </h2>
     <p class="price">
-      if @is_won { <del>{@market.price.with_commas()}</del> " " }
+      if @is_won { <del>{play.current.market.price.with_commas()}</del> " " }
       <strong>"{play.current.price().with_commas()} francs"</strong>
     </p>
     <p class="whereabouts">{whereabouts(accused)}</p>
     <p class="reasoning">{reasoning(accused)}</p>
+    <WhatNext/>
   </section>
+}
+
+view WhatNext() {
+  // Only a win leads on to a harder square.
+  live harder = if play.current.is_won() { Square.all.get(Int(play.square) + 1) } else { none }
+
+  <div class="onward">
+    if @harder is some(square) {
+      <button class="primary" on.click={visit_next(square)}>
+        "On to the {square.name} market"
+      </button>
+    }
+    <button class.primary={@harder is none} on.click={visit_next(play.square)}>
+      "Another {play.square.name} market"
+    </button>
+    <div>
+      <button class="link" on.click={play.start_over()}>"Wash the square and replay"</button>
+      <button class="link" on.click={await copy_link()}>"Dare a friend"</button>
+    </div>
+  </div>
+}
+
+fn visit_next(square: Square) {
+  first = if square == play.square {
+    market.next_seed(play.seed)
+  } else {
+    ledger.latest_seed(square)
+  }
+
+  address.go_to(square, ledger.first_unfinished(square, first))
+}
+
+fn copy_link() {
+  if await Clipboard.write(window.location.href) {
+    toasts.show("The link to this market is copied. It doesn’t show your answer.")
+  } else {
+    toasts.show(
+      "The link couldn’t be copied, but this page’s address leads to the same market.",
+      kind: :error,
+    )
+  }
 }
 
 fn whereabouts(accused: Stall) -> Text {

@@ -1,0 +1,51 @@
+// A game as it's saved. Only the player's moves are kept, and they're played again through the
+// rules, so nothing that's been saved can make the queen bluff or add an exit.
+import json { Json }
+import ./game { Game }
+import ./market { Market, Seed }
+import ./plan { Junction, Stall }
+import ./prints { Print }
+import ./route { Route }
+import ./squares { Square }
+
+pub data Move { cloth: Print, steps: List<Junction> }
+
+pub data Visit {
+  square: Square,
+  seed: Seed,
+  moves: List<Move> = [],
+  accused: Stall? = none,
+  chalked: List<Stall> = [],
+}
+
+pub Move is Json
+pub Visit is Json
+
+pub fn Visit.of(played: Game) -> Visit {
+  Visit {
+    square: played.market.gossip.square,
+    seed: played.market.seed,
+    moves: played.exits.map(exit => Move { cloth: exit.cloth, steps: exit.route.stops[1..] }),
+    accused: played.accused,
+  }
+}
+
+pub fn Visit.is_to(self, square: Square, seed: Seed) -> Bool { @square == square and @seed == seed }
+
+// Moves that the rules refuse are left out.
+pub fn Visit.replayed(self) -> Game {
+  var played = Game(Market(@square, @seed))
+  for move in @moves {
+    var path = Route(@square)
+    if move.steps.all(step => path.step(step)) { _ = played.storm_off(move.cloth, path) }
+  }
+
+  if @accused is some(stall) { played.stride_to(stall) }
+  played
+}
+
+// Reads a market's name from a link, such as "noon-12".
+pub fn parse_name(name: Str) -> (Square, Seed)? {
+  (square, some(seed)) = name.cut('-') else return none
+  (try Square.from_name(square), try Seed.of(try seed.to_int()))
+}
