@@ -1,6 +1,8 @@
 // The game that's on the screen, and everything that the player can do to it.
 import ./art/trail { Trail }
 import ./ledger
+import ./rules/advice
+import ./rules/deduction
 import ./rules/game { Game }
 import ./rules/market { Market, Seed }
 import ./rules/plan { Junction, Stall }
@@ -23,6 +25,9 @@ pub var spotlight: Int? = none
 
 // The stalls that the player has crossed out, rightly or not.
 pub var chalked = Set<Stall>()
+
+// The suspects that your niece has named, for as long as her advice stands.
+pub var whisper: List<Stall>? = none
 
 pub var is_choosing = false
 pub var suspect: Stall? = none
@@ -74,18 +79,21 @@ pub fn pick_up(cloth: Print) {
   if walk.is_under_way { return }
   walk.return_to_queen()
   @held = cloth
+  @whisper = none
 }
 
 fn set_path(traced: Route) {
   @path = traced
   @is_blocked = false
+  @whisper = none
 }
 
 pub fn clear_route() { set_path(Route(@square)) }
 
 pub fn step_back() {
-  @path.step_back()
-  @is_blocked = false
+  var shorter = copy @path
+  shorter.step_back()
+  set_path(shorter)
 }
 
 pub fn head_for(junction: Junction) {
@@ -123,6 +131,19 @@ pub fn toggle_spotlight(index: Int) {
 
 pub fn toggle_chalk(stall: Stall) {
   if @chalked.has(stall) { @chalked.swap_remove(stall) } else { @chalked.add(stall) }
+  save()
+}
+
+pub fn take_advice() {
+  suspects = deduction.suspects(@gossip, @exits)
+  if suspects.size > 1 and @current.exits_left() > 0 {
+    best = advice.best_exit(@gossip, @exits)
+    pick_up(best.cloth)
+    set_path(best.route)
+  }
+
+  @whisper = suspects
+  @chalked = Set.of(@square.plan().stalls().filter(stall => not suspects.has(stall)))
   save()
 }
 

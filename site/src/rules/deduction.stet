@@ -42,7 +42,7 @@ pub fn possible_hidings(gossip: Gossip, exits: [Exit]) -> List<Hiding> {
 // The stalls that could still have the twin, in order.
 pub fn suspects(gossip: Gossip, exits: [Exit]) -> List<Stall> {
   twins = Set.of(possible_hidings(gossip, exits).map(hiding => hiding.twin()))
-  List.filled_by(gossip.stock.size, stall => stall).filter(stall => twins.has(stall))
+  gossip.square.plan().stalls().filter(stall => twins.has(stall))
 }
 
 fn all_hidings(bolt_count: Int, stall_count: Int) -> List<Hiding> {

@@ -64,6 +64,8 @@ fn Plan.join(edit self, a: Junction, b: Junction, beside: [Stall]) {
   }
 }
 
+pub fn Plan.stalls(self) -> List<Stall> { List.filled_by(@blocks.size, stall => stall) }
+
 pub fn Plan.has_avenue(self, from: Junction, to: Junction) -> Bool {
   0 <= from < @neighbors.size and @neighbors[from].has(to)
 }

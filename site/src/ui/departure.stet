@@ -2,6 +2,7 @@
 import icons { Icon }
 import ../play
 import ../walk
+import ./niece { AskNiece, Whisper }
 
 pub view Departure() {
   <section tabindex="-1">
@@ -20,7 +21,9 @@ pub view Departure() {
       >
         "I know who has the twin"
       </button>
+      <AskNiece/>
     </div>
+    <Whisper/>
   </section>
 }
 
@@ -35,7 +38,7 @@ view RouteButtons() {
       "An outrage! Storm off"
     </button>
     if walk.is_under_way {
-      <button class="hurry" autofocus on.click={walk.hurry()}>"Hurry"</button>
+      <button autofocus on.click={walk.hurry()}>"Hurry"</button>
     } else {
       <Erasers/>
     }
