@@ -380,3 +380,12 @@ test "your niece can't make up for wasted exits" {
   stride_to(tab, "Ama")
   expect tab.is_visible("It was a fair guess, since 7 stalls could still have had it.")
 }
+
+test "reading the rules leaves a half-traced route alone" {
+  tab = open_noon()
+  tab.click("Pass between Bisi and Coco")
+  tab.click("How to play")
+  expect tab.count(css("dialog")) == 1
+  tab.click("To market")
+  expect tab.count(css("dialog")) == 0 and traced(tab) == [(2, 0), (2, 1)]
+}

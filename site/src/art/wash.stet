@@ -1,7 +1,7 @@
 // What an exit leaves behind: dye along the ground, and a note at each stall that it told about.
 import ../rules/plan { Stall }
 import ../rules/prints { Print }
-import ../rules/queen { Exit }
+import ../rules/queen { Exit, Finding }
 import ../rules/vector { Vector }
 import ./cloth { Emblem, Tile }
 import ./shapes
@@ -66,21 +66,24 @@ pub view Findings(stall: Stall, exits: List<Exit>) {
   live findings = exits.filter_map(exit => (exit.cloth, try exit.finding(stall)))
 
   for i, (print, finding) in @findings key i {
-    <g
-      class="finding {finding.name}"
-      transform="translate({27 * i - 27 * (@findings.size - 1) / 2} 53) scale(0.86)"
-    >
-      <g class="tile"><Tile print={print}/></g>
-      match finding {
-        :silence => {
-          <path class="strike-halo" d="M-13 13L13 -13"/>
-          <path class="strike" d="M-13 13L13 -13"/>
-        }
-        :cry => {
-          <circle class="alarm" cx="11" cy="-11" r="9"/>
-          <path class="strike" d="M11 -16v5.5M11 -6v0"/>
-        }
-      }
+    <g transform="translate({27 * i - 27 * (@findings.size - 1) / 2} 53) scale(0.86)">
+      <Note print={print} finding={finding}/>
     </g>
   }
+}
+
+pub view Note(print: Print, finding: Finding) {
+  <g class="finding {finding.name}">
+    <g class="tile"><Tile print={print}/></g>
+    match finding {
+      :silence => {
+        <path class="strike-halo" d="M-13 13L13 -13"/>
+        <path class="strike" d="M-13 13L13 -13"/>
+      }
+      :cry => {
+        <circle class="alarm" cx="11" cy="-11" r="9"/>
+        <path class="strike" d="M11 -16v5.5M11 -6v0"/>
+      }
+    }
+  </g>
 }

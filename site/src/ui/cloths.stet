@@ -55,7 +55,9 @@ view Stock() {
   live harmless = play.gossip.stock.filter(bolt => not bolt.resembles(play.held))
 
   <div class="stock">
-    <p>"Each rival hides one bolt. With this cloth, she cries at"</p>
+    <p>
+      "Each rival hides one bolt. She’ll cry at {play.held.dye.name} or {play.held.motif.name}:"
+    </p>
     <ul class="feared">
       for bolt in @feared key bolt.name() {
         <li>

@@ -5,6 +5,7 @@ import ../ledger
 import ../play
 import ../rules/market { Seed }
 import ../rules/squares { Square }
+import ./help { Help }
 
 pub view Masthead() {
   <header>
@@ -20,6 +21,7 @@ pub view Masthead() {
       }
     </nav>
     <MarketNumber key={play.seed}/>
+    <div class="tools"><Help/></div>
   </header>
 }
 

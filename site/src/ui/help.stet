@@ -1,0 +1,62 @@
+// The rules, with this market's own prints as examples.
+import icons { Icon }
+import widgets/dialog
+import ../art/wash { Note }
+import ../names
+import ../play
+import ../rules/queen { Finding }
+
+pub view Help() {
+  var is_open = false
+
+  <button aria-label="How to play" on.click={@is_open = true}>
+    <Icon name={icons.book_open}/><span class="wide-only">"How to play"</span>
+  </button>
+  if @is_open {
+    <dialog.Dialog aria-label="The art of leaving" on.close={@is_open = false}>
+      <h2 tabindex="-1" autofocus>"The art of leaving"</h2>
+      <Rules/>
+      <Legend/>
+      <footer><button class="primary" on.click={@is_open = false}>"To market"</button></footer>
+    </dialog.Dialog>
+  }
+}
+
+view Rules() {
+  <p>
+    "{names.queen} knows what every rival keeps under the counter. One of them has the twin of her finest print, and her nerves will tell you who."
+  </p>
+  <ol>
+    <li>
+      <strong>"Pick up any of her cloths. "</strong>
+      "Her finest isn’t always the most telling, so look at what each would make her cry at."
+    </li>
+    <li>
+      <strong>"Trace a way to a gate, and storm off. "</strong>
+      "She cries out the first time that you pass between two stalls, if either hides a bolt with your cloth’s color or its motif. She never bluffs. Going round the outside of a stall tells you nothing."
+    </li>
+    <li>
+      <strong>"Stride to the stall that you suspect. "</strong>
+      "You get one try, and it doesn’t use up an exit. If you choose your exits well, you’ll never have to guess."
+    </li>
+  </ol>
+}
+
+view Legend() {
+  <ul class="legend">
+    <li>
+      <Sample finding={:silence}/>
+      "She was silent, so this stall has neither that color nor that motif."
+    </li>
+    <li>
+      <Sample finding={:cry}/>"She cried out, because of this stall or the one across the avenue."
+    </li>
+    <li>
+      <Icon name={icons.x}/>"Your own chalk. Tap a stall to cross it out, and again to clear it."
+    </li>
+  </ul>
+}
+
+view Sample(finding: Finding) {
+  <svg viewBox="-18 -22 40 40" aria-hidden="true"><Note print={play.held} finding={finding}/></svg>
+}
