@@ -389,3 +389,13 @@ test "reading the rules leaves a half-traced route alone" {
   tab.click("To market")
   expect tab.count(css("dialog")) == 0 and traced(tab) == [(2, 0), (2, 1)]
 }
+
+test "sound is off until it's asked for, and then stays on" {
+  tab = open_noon()
+  expect tab.attribute("Sound", "aria-pressed") == "false"
+  tab.click("Sound")
+  set_off(tab, "violet fans", past_fatou)
+  wait(2s)
+  tab.reload()
+  expect tab.attribute("Sound", "aria-pressed") == "true"
+}

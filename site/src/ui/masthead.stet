@@ -5,6 +5,7 @@ import ../ledger
 import ../play
 import ../rules/market { Seed }
 import ../rules/squares { Square }
+import ../sound { SoundSwitch }
 import ./help { Help }
 
 pub view Masthead() {
@@ -21,7 +22,7 @@ pub view Masthead() {
       }
     </nav>
     <MarketNumber key={play.seed}/>
-    <div class="tools"><Help/></div>
+    <div class="tools"><SoundSwitch/><Help/></div>
   </header>
 }
 
