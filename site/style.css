@@ -11,7 +11,7 @@
   --paper: #fbf3e2;
   --cream: #fffaf0;
   --ink: #3a2418;
-  --faded-ink: #755a45;
+  --faded-ink: #6b503c;
   --rule: #dcc7a3;
   --clay: #a8401c;
   --background: var(--paper);
@@ -20,6 +20,10 @@
   --popover: var(--cream);
   --sand: #f1e4ca;
   --border: var(--rule);
+  --secondary: var(--sand);
+  --accent: #ead8b4;
+  --muted-foreground: var(--faded-ink);
+  --input: #8a6d50;
 }
 
 h2 { margin: 0 0 0.25rem; color: var(--clay); font-size: 1.15rem; font-style: italic; line-height: 1.2; }

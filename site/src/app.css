@@ -18,3 +18,8 @@ main { display: grid; grid-template-columns: minmax(0, 1fr) var(--panel); gap: 1
   .stage { position: relative; }
   .panel { padding: 0.5rem 0.9rem 2rem; }
 }
+
+/* On a phone the square stays in sight while the controls scroll beneath it. */
+@media (max-width: 600px) and (max-aspect-ratio: 3 / 5) {
+  .stage { position: sticky; z-index: 1; background: var(--paper); }
+}

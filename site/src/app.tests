@@ -399,3 +399,13 @@ test "sound is off until it's asked for, and then stays on" {
   tab.reload()
   expect tab.attribute("Sound", "aria-pressed") == "true"
 }
+
+test "on a phone, the walk and the verdict are both in sight" {
+  tab = open_noon()
+  tab.resize(390, 700)
+  rehearse(tab, "violet fans", past_fatou)
+  expect tab.bounding_box(css(".scene")).y >= 0.0
+  stride_to(tab, "Fatou")
+  heading = tab.bounding_box(css(".verdict h2"))
+  expect not heading.overlaps(tab.bounding_box(css(".stage"))) and 0.0 < heading.y < 670.0
+}

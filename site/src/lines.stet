@@ -9,7 +9,7 @@ fn pick(choices: [Text], turn: Int) -> Text { choices[turn % choices.size] }
 pub fn greeting(finest: Print, turn: Int) -> Text {
   pick(
     [
-      "A wedding! Then it must be the {finest.name()}. There is no other like it in this market. Don’t bother to look.",
+      "A wedding! Then it must be the {finest.name()}. Sit, my darling. Why tire those lovely feet on other stalls?",
       "The {finest.name()}? You have a bishop’s taste. Let us hope that you have a bishop’s purse.",
       "Ministers’ wives have wept for these {finest.name()}. For you, my darling, the very same price.",
     ],

@@ -9,7 +9,6 @@ import ./rules/plan { Junction, Stall }
 import ./rules/prints { Print }
 import ./rules/route { Route }
 import ./rules/squares { Square }
-import ./rules/vector { Vector }
 import ./rules/visit { Visit }
 import ./walk
 
@@ -162,6 +161,5 @@ pub fn stride() {
   @held = @gossip.finest()
   @spotlight = none
   stop_choosing()
-  counter = @square.plan().center_of(stall) + Vector(-72.0, 44.0)
-  walk.perform(Trail.through(Route.to_stall(@square, stall).points() + [counter]))
+  walk.perform(Trail.to_counter(@square, stall))
 }

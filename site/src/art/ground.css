@@ -15,3 +15,4 @@
 .arch { fill: #c47a4a; stroke: #7c4222; stroke-width: 1.5; }
 .frieze { fill: none; stroke: var(--cream); stroke-width: 4; stroke-dasharray: 0 9; }
 .gate text { fill: var(--ink); font-size: 17px; font-style: italic; text-anchor: middle; }
+.inscription { fill: var(--ink); font-size: 15px; letter-spacing: 0.25em; text-anchor: middle; text-transform: uppercase; }

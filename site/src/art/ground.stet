@@ -42,6 +42,7 @@ pub view Ground(square: Square) {
       <path class="curb" d={@paving}/>
       <path class="paving" d={@paving}/>
     </g>
+    <text class="inscription" x="550" y="936">{square.title}</text>
   </g>
 }
 

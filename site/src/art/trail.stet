@@ -1,5 +1,8 @@
 // The curve that's walked along a route.
+import ../rules/plan { Stall }
 import ../rules/queen { Exit }
+import ../rules/route { Route }
+import ../rules/squares { Square }
 import ../rules/vector { Vector }
 
 // The distance from each of a trail's points to the next.
@@ -7,7 +10,7 @@ const pace = 8.0
 
 pub type Trail { pub readonly points: List<Vector> }
 
-pub fn Trail.through(corners: [Vector]) -> Trail {
+fn Trail.through(corners: [Vector]) -> Trail {
   Trail { points: evenly_spaced(rounded(rounded(corners))) }
 }
 
@@ -29,6 +32,14 @@ pub fn Trail.of_exit(exit: Exit, index: Int) -> Trail {
   }
 
   Trail.through(corners + [stops[stops.size - 1]])
+}
+
+// The last stride ends at the nearer side of the stall's counter.
+pub fn Trail.to_counter(square: Square, stall: Stall) -> Trail {
+  stops = Route.to_stall(square, stall).points()
+  center = square.plan().center_of(stall)
+  side = if stops[stops.size - 1].x > center.x { 74.0 } else { -74.0 }
+  Trail.through(stops + [center + Vector(side, 44.0)])
 }
 
 // A lane is on the same side of an avenue whichever way it's walked.

@@ -7,7 +7,7 @@ import ./shapes
 pub view Bolt(print: Print, gossip: Gossip) {
   <g class="bolt" data-print={print.name()}>
     if print == gossip.finest() {
-      <path class="radiance" transform="translate(0 -28)" d={shapes.burst(76.0)}/>
+      <path class="radiance" transform="translate(0 -40) scale(1 0.6)" d={shapes.burst(84.0)}/>
       <CutFrom print={print}>
         <path d="M-50 -62Q0 -52 50 -62Q46 -28 54 4Q28 16 0 8T-54 4Q-46 -28 -50 -62Z"/>
       </CutFrom>

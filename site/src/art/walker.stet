@@ -54,6 +54,7 @@ pub view Figure(print: Print, at: Vector, faces_left: Bool = false, sway: F64 = 
         class="headwrap"
         d="M-8 -62C-24 -68 -26 -84 -18 -91L-10 -87Q-2 -98 6 -90Q15 -84 9 -73Q-3 -74 -8 -62Z"
       />
+      <path class="pleats" d="M-9 -70Q-17 -76 -17 -84M-4 -76Q-6 -84 -2 -89M2 -78Q6 -81 6 -84"/>
     </g>
   </g>
 }

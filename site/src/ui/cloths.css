@@ -3,7 +3,9 @@
 .cloths { display: flex; gap: 0.15rem; }
 .cloth {
   display: grid;
-  flex: 0 1 4.6rem;
+  grid-template-columns: minmax(0, 1fr);
+  flex: 1 1 0;
+  justify-items: center;
   gap: 0;
   min-width: 0;
   padding: 0.45rem 0.25rem 0.3rem;
@@ -13,7 +15,7 @@
   line-height: 1.05;
   text-align: center;
 }
-.cloth svg { width: 100%; height: auto; margin-bottom: 0.15rem; overflow: visible; transform-origin: top; transition: scale 0.2s, rotate 0.2s; scale: 0.88; }
+.cloth svg { width: 100%; max-width: 5.6rem; height: auto; margin-bottom: 0.15rem; overflow: visible; transform-origin: top; transition: scale 0.2s, rotate 0.2s; scale: 0.88; }
 .cloth:hover svg { rotate: -3deg; }
 .cloth[aria-pressed="true"] { background: var(--sand); color: var(--ink); font-weight: 700; }
 .cloth[aria-pressed="true"] svg { scale: 1.02; }
@@ -27,3 +29,7 @@
 .feared li { display: flex; align-items: center; gap: 0.3rem; margin: 0; }
 .harmless { --swatch: 1.25rem; display: flex; flex-wrap: wrap; align-items: center; gap: 0.15rem; }
 .harmless span { margin-right: 0.2rem; }
+
+@media (max-width: 900px), (max-height: 720px) {
+  .cloth svg { max-width: 3.8rem; }
+}

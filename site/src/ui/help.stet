@@ -29,7 +29,7 @@ view Rules() {
   <ol>
     <li>
       <strong>"Pick up any of her cloths. "</strong>
-      "Her finest isn’t always the most telling, so look at what each would make her cry at."
+      "Her finest isn’t always the most telling, so see which bolts each one would betray."
     </li>
     <li>
       <strong>"Trace a way to a gate, and storm off. "</strong>

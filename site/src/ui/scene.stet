@@ -9,13 +9,12 @@ import ../art/walker { Figure, Walker }
 import ../art/wash { Ending, Findings, Stain, Wash }
 import ../art/watercolor { Sheet }
 import ../play
-import ../rules/vector { Vector }
+import ../rules/plan { throne }
 import ../walk
 import ./stride { StallButtons }
 import ./waymarks { Waymarks }
 
 const at_throne = "translate(550 252)"
-const haggling_spot = Vector(470.0, 278.0)
 
 pub view Scene() {
   <section class="scene" aria-label={play.square.title}>
@@ -90,6 +89,6 @@ view You() {
     }
     <Walker print={play.held} course={course} paces={walk.paces} is_moving={walk.beat == :walking}/>
   } else {
-    <Figure print={play.held} at={haggling_spot}/>
+    <Figure print={play.held} at={play.square.plan().junctions[throne]}/>
   }
 }
