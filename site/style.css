@@ -22,8 +22,9 @@
   --border: var(--rule);
   --secondary: var(--sand);
   --accent: #ead8b4;
+  --primary-text: light-dark(#963716, #f5a588);
   --muted-foreground: var(--faded-ink);
-  --input: #8a6d50;
+  --input: light-dark(#8a6d50, #b89b7c);
 }
 
 h2 { margin: 0 0 0.25rem; color: var(--clay); font-size: 1.15rem; font-style: italic; line-height: 1.2; }

@@ -20,18 +20,9 @@ pub view Filters() {
   </filter>
 }
 
-// Paint wanders from its outline, dries unevenly, and pools along its edge. It covers the whole
-// sheet, since a straight stroke has almost no box of its own.
+// Paint wanders from its outline, dries unevenly, and pools along its edge.
 view Paint(id: HtmlName, wobble: Int, thinnest: F64, rim: Int) {
-  <filter
-    id={id}
-    filterUnits="userSpaceOnUse"
-    x="0"
-    y="0"
-    width={shapes.width}
-    height={shapes.height}
-    color-interpolation-filters="sRGB"
-  >
+  <filter id={id} color-interpolation-filters="sRGB">
     <feTurbulence type="fractalNoise" baseFrequency="0.028" numOctaves="4" result="noise"/>
     <feDisplacementMap
       in="SourceGraphic"

@@ -29,7 +29,7 @@
   rotate: 45deg;
 }
 
-.yours { top: 9cqw; right: 64cqw; left: auto; transform-origin: right bottom; font-weight: 700; }
+.yours { top: 5cqw; right: 64cqw; left: auto; transform-origin: right bottom; font-weight: 700; }
 .yours::after { right: 1.2em; bottom: calc(-0.4em - 1px); left: auto; rotate: -45deg; }
 .aside { border-color: var(--rule); font-style: italic; }
 cite { color: var(--faded-ink); font-size: 0.72em; font-style: normal; font-weight: 400; letter-spacing: 0.08em; text-transform: uppercase; }
