@@ -18,13 +18,11 @@
   --foreground: var(--ink);
   --card: var(--cream);
   --popover: var(--cream);
-  --sand: #f1e4ca;
+  --sand: #f4e6ca;
   --border: var(--rule);
   --secondary: var(--sand);
-  --accent: #ead8b4;
-  --primary-text: light-dark(#963716, #f5a588);
+  --accent: light-dark(#fbe5b8, #3a2418);
   --muted-foreground: var(--faded-ink);
-  --input: light-dark(#8a6d50, #b89b7c);
 }
 
 h2 { margin: 0 0 0.25rem; color: var(--clay); font-size: 1.15rem; font-style: italic; line-height: 1.2; }

@@ -94,6 +94,16 @@ test "a drag traces and retraces, and ends when the button is let go" {
   expect traced(tab) == [(2, 0), (2, 1), (3, 1), (3, 0)]
 }
 
+test "a click on a gate holds, though the pointer slips toward the corner beside it" {
+  tab = open_noon()
+  (left, top) = pixel(tab, 1, 3)
+  tab.point_at(css(".scene"), left, top + 35.0)
+  tab.pointer_down()
+  tab.point_at(css(".scene"), left, top + 33.0)
+  tab.pointer_up()
+  expect tab.is_enabled("An outrage! Storm off")
+}
+
 test "a finger's drag that's interrupted keeps what it had traced" {
   tab = open_noon()
   tab.resize(390, 800)

@@ -23,8 +23,7 @@ pub view Waymarks() {
   }
 
   fn drag_over(point: Vector) {
-    junction =
-      play.square.plan().junctions.find_where(at => at.distance_to(point) < reach) else return
+    junction = junction_near(point) else return
     if junction != play.path.end() { @ignores_click = true }
     play.drag_to(junction)
   }
@@ -68,6 +67,12 @@ pub view Waymarks() {
       ></button>
     }
   </div>
+}
+
+fn junction_near(point: Vector) -> Junction? {
+  junctions = play.square.plan().junctions
+  nearest = try junctions.min_by(at => at.distance_to(point))
+  if nearest.distance_to(point) < reach { junctions.find(nearest) } else { none }
 }
 
 // The focus moves on to the next choice, so that Tab and Enter are enough to trace a route.
