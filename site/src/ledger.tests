@@ -1,0 +1,55 @@
+import test_tabs { css, open_blank_tab, wait }
+import ./steps {
+  open_noon, past_fatou, rehearse, round_by_the_east, set_off, stalls_with, stride_to,
+}
+
+with test_tabs
+
+test "a reload in the middle of a walk keeps the exit spent, and keeps the chalk" {
+  tab = open_noon()
+  tab.click("Chalk out Ife")
+  set_off(tab, "violet fans", past_fatou)
+  tab.visit("/")
+  expect tab.address() == "/#noon-1"
+  expect tab.texts(css(".heard")) == ["Cried between Bisi and Fatou. Silent at Bisi, Coco."]
+  expect tab.is_visible("3 exits left") and stalls_with(tab, ".chalk") == [8]
+}
+
+test "a market is reached by its number, and Back returns to the game that was left" {
+  tab = open_noon()
+  rehearse(tab, "violet fans", past_fatou)
+  for (typed, expected) in [("0", "/#noon-1"), ("", "/#noon-1"), ("77", "/#noon-77")] {
+    tab.type("Market number", typed)
+    tab.press("enter")
+    expect tab.address() == expected
+  }
+
+  expect tab.is_visible("4 exits left")
+  tab.back()
+  expect tab.is_visible("3 exits left") and tab.value("Market number") == "1"
+}
+
+test "a bad link and a damaged save lead to the first market" {
+  tab = open_blank_tab()
+  tab.store(:local, "visits", "[oops")
+  tab.visit("/#midnight-3")
+  expect tab.address() == "/#morning-1" and tab.is_visible("3 exits left")
+}
+
+test "two tabs on one market share its exits" {
+  (one, other) = (open_noon(), open_noon())
+  set_off(one, "violet fans", round_by_the_east)
+  set_off(other, "scarlet suns", past_fatou)
+  wait(5s)
+  expect one.is_visible("2 exits left") and other.is_visible("2 exits left")
+  expect one.texts(css(".heard")) == other.texts(css(".heard"))
+}
+
+test "the game goes on when nothing can be saved" {
+  tab = open_noon()
+  tab.set_storage_full(true)
+  rehearse(tab, "violet fans", past_fatou)
+  stride_to(tab, "Fatou")
+  tab.click("Another noon market")
+  expect tab.address() == "/#noon-2"
+}

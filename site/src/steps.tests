@@ -1,0 +1,68 @@
+// Steps and questions that the page tests share.
+import test_tabs { BrowserTab, css, open_tab, wait }
+
+pub fn open_noon() -> BrowserTab {
+  tab = open_tab("/#noon-1")
+  tab.set_frame_rate(10)
+  tab
+}
+
+// The route that's drawn, as corners of the noon square's grid. rules/helpers.tests has its map.
+pub fn traced(tab: BrowserTab) -> List<(Int, Int)> {
+  points_of(tab, ".traced").map(((x, y)) => ((x - 140).floor_div(205), (y - 280).ceil_div(183)))
+}
+
+pub fn points_of(tab: BrowserTab, selector: Str) -> List<(Int, Int)> {
+  path = tab.attribute(css(selector), "d") else panic("it isn't a path")
+  numbers = path
+    .replace("M", "")
+    .replace("Z", "")
+    .replace("L", " ")
+    .words()
+    .list()
+    .filter_map(word => (try word.to_float()).round().to_int())
+  List.filled_by(numbers.size / 2, i => (numbers[2 * i], numbers[2 * i + 1]))
+}
+
+// A corner of the noon square, in pixels from the top left of the picture.
+pub fn pixel(tab: BrowserTab, x: Int, y: Int) -> (F64, F64) {
+  scale = tab.bounding_box(css(".scene")).width / 1100.0
+  (F64(140 + 205 * x) * scale, F64(280 + 183 * y) * scale)
+}
+
+pub fn point_at_corner(tab: BrowserTab, x: Int, y: Int) {
+  (left, top) = pixel(tab, x, y)
+  tab.point_at(css(".scene"), left, top)
+}
+
+// In noon's first market, Fatou has the twin, which is scarlet fans. Jojo has emerald fans, and
+// Kemi has scarlet cowries.
+pub const round_by_the_east: List<Text> = [
+  "Pass between Bisi and Coco", "Pass between Coco and Gifty", "Pass between Gifty and Hawa",
+  "Pass between Gifty and Kemi", "Pass between Fatou and Jojo", "Leave by Drum Gate",
+]
+
+pub fn set_off(tab: BrowserTab, cloth: Str, steps: [Text]) {
+  tab.click("Pick up {cloth}")
+  for step in steps { tab.click(step) }
+  tab.click("An outrage! Storm off")
+}
+
+pub fn rehearse(tab: BrowserTab, cloth: Str, steps: [Text]) {
+  set_off(tab, cloth, steps)
+  tab.click("Hurry")
+}
+
+pub fn stalls_with(tab: BrowserTab, mark: Str) -> List<Int> {
+  List.filled_by(13, i => i).filter(i => tab.count(css("#stall-{i} {mark}")) > 0)
+}
+
+pub fn stride_to(tab: BrowserTab, rival: Str) {
+  tab.click("I know who has the twin")
+  tab.click("Suspect {rival}")
+  tab.click("Stride to {rival}")
+  expect tab.count(css(".bolt, .verdict")) == 0
+  wait(5s)
+}
+
+pub const past_fatou: List<Text> = ["Pass between Bisi and Coco", "Leave by Kola Gate"]

@@ -1,0 +1,41 @@
+import test_tabs { css, open_tab }
+import ../steps { open_noon, rehearse, stalls_with, stride_to }
+
+with test_tabs
+
+test "doing just what your niece says wins without luck" {
+  set_time_limit(180s)
+  (square, rival) = each(("morning", "Hawa"), ("noon", "Fatou"), ("dusk", "Coco"))
+  tab = open_tab("/#{square}-1")
+  tab.click("Ask your niece")
+  while tab.is_enabled("An outrage! Storm off") {
+    for button in ["An outrage! Storm off", "Hurry", "Ask your niece"] { tab.click(button) }
+  }
+
+  expect tab.is_visible("Auntie, you’ve heard enough. It can only be {rival}!")
+  stride_to(tab, rival)
+  expect tab.has_text(css(".reasoning"), "You left nothing to luck")
+}
+
+test "your niece corrects your chalk, and her advice goes when you ignore it" {
+  tab = open_noon()
+  tab.click("Chalk out Fatou")
+  rehearse(tab, "violet fans", ["Pass between Bisi and Coco", "Leave by Salt Gate"])
+  tab.click("Ask your niece")
+  expect stalls_with(tab, ".chalk") == [1, 2, 3, 6, 7]
+  expect tab.has_text(css(".whisper"), ": 7 stalls could have it")
+  tab.click("Step back")
+  expect tab.count(css(".whisper")) == 0
+}
+
+test "your niece can't make up for wasted exits" {
+  tab = open_noon()
+  for _ in 0..4 {
+    rehearse(tab, "violet fans", ["Pass between Bisi and Coco", "Leave by Salt Gate"])
+  }
+
+  tab.click("Ask your niece")
+  expect tab.has_text(css(".whisper"), "You’ll have to guess")
+  stride_to(tab, "Ama")
+  expect tab.is_visible("It was a fair guess, since 7 stalls could still have had it.")
+}

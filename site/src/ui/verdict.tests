@@ -1,0 +1,56 @@
+import test_tabs { css }
+import ../steps { open_noon, past_fatou, rehearse, stalls_with, stride_to }
+
+with test_tabs
+
+test "deducing the twin halves the price, and every bolt is shown" {
+  tab = open_noon()
+  for cloth in ["scarlet suns", "violet fans"] { rehearse(tab, cloth, past_fatou) }
+  stride_to(tab, "Fatou")
+  expect tab.texts(css(".verdict p")) == [
+    "86,000 43,000 francs",
+    "The twin was under Fatou’s counter.",
+    "You left nothing to luck, and used 2 of your 4 exits.",
+  ]
+  expect tab.is_visible("Half price!") and tab.count(css(".saluting")) == 1
+  expect stalls_with(tab, ".radiance") == [5] and tab.count(css(".bolt")) == 12
+  expect tab.attribute(css("#stall-10 .bolt"), "data-print") == "scarlet cowries"
+}
+
+test "a lucky guess halves the price too, and is called what it is" {
+  tab = open_noon()
+  stride_to(tab, "Fatou")
+  expect tab.is_visible("43,000 francs")
+  expect tab.is_visible("It was a lucky guess, since 12 stalls could still have had it.")
+}
+
+test "a wrong stride costs the full price, and ends the game" {
+  tab = open_noon()
+  rehearse(tab, "scarlet suns", past_fatou)
+  stride_to(tab, "Bisi")
+  expect tab.texts(css(".verdict p")) == [
+    "86,000 francs",
+    "Bisi had only turquoise ripples. The twin was under Fatou’s counter.",
+    "What you’d heard had already ruled Bisi out.",
+  ]
+  expect tab.count(css(".scene button, .saluting")) == 0
+}
+
+test "a finished market can be shared, left for the next, or played again" {
+  tab = open_noon()
+  stride_to(tab, "Fatou")
+  tab.click("Dare a friend")
+  expect tab.copied()?.ends_with("/#noon-1") == true
+  for (button, expected) in [
+    ("On to the dusk market", "/#dusk-1"),
+    ("Another noon market", "/#noon-2"),
+  ] {
+    tab.click(button)
+    expect tab.address() == expected and tab.count(css(".bolt")) == 0
+    tab.back()
+  }
+
+  tab.click("Wash the square and replay")
+  tab.reload()
+  expect tab.is_visible("4 exits left") and tab.count(css(".bolt")) == 0
+}

@@ -1,0 +1,71 @@
+import test_tabs { css }
+import ../steps { open_noon, pixel, point_at_corner, traced }
+
+with test_tabs
+
+test "a route is traced by clicks, taken back and rubbed out" {
+  tab = open_noon()
+  tab.click("Pass between Bisi and Coco")
+  tab.click("Leave by Kola Gate")
+  expect traced(tab) == [(2, 0), (2, 1), (1, 1), (0, 1), (-1, 1)]
+  expect tab.is_visible("This way to Kola Gate passes between 3 pairs of stalls.")
+  tab.click("Step back")
+  expect tab.is_visible("Keep going until you reach one of the four gates.")
+  tab.click("Rub out the route")
+  expect traced(tab) == [(2, 0)] and tab.is_disabled("Step back")
+}
+
+test "a dead end is refused, with a reason" {
+  tab = open_noon()
+  for step in [
+    "Go round the outside of Bisi",
+    "Pass between Ama and Bisi",
+    "Pass between Ama and Efua",
+  ] {
+    tab.click(step)
+  }
+
+  tab.click("Head for corner 2")
+  expect tab.has_text(css(".prompt"), "Not that way.")
+  expect traced(tab) == [(2, 0), (1, 0), (1, 1), (0, 1)]
+}
+
+test "a drag traces and retraces, and ends when the button is let go" {
+  tab = open_noon()
+  point_at_corner(tab, 2, 0)
+  tab.pointer_down()
+  for (x, y) in [(2, 1), (2, 2), (2, 1), (3, 1), (3, 0), (2, 0)] { point_at_corner(tab, x, y) }
+  tab.pointer_up()
+  point_at_corner(tab, 4, 0)
+  expect traced(tab) == [(2, 0), (2, 1), (3, 1), (3, 0)]
+}
+
+test "a click on a gate holds, though the pointer slips toward the corner beside it" {
+  tab = open_noon()
+  (left, top) = pixel(tab, 1, 3)
+  tab.point_at(css(".scene"), left, top + 35.0)
+  tab.pointer_down()
+  tab.point_at(css(".scene"), left, top + 33.0)
+  tab.pointer_up()
+  expect tab.is_enabled("An outrage! Storm off")
+}
+
+test "a finger's drag that's interrupted keeps what it had traced" {
+  tab = open_noon()
+  tab.resize(390, 800)
+  (start, end) = (pixel(tab, 2, 0), pixel(tab, 2, 2))
+  tab.finger_down(css(".scene"), start.0, start.1)
+  tab.finger_move(css(".scene"), end.0, end.1)
+  tab.cancel_touch()
+  point_at_corner(tab, 2, 3)
+  expect traced(tab) == [(2, 0), (2, 1), (2, 2)]
+  expect not tab.overflows_horizontally(css("html"))
+}
+
+test "Enter takes a step, and moves the focus to the next choice" {
+  tab = open_noon()
+  tab.press_in("Pass between Bisi and Coco", "enter")
+  expect tab.is_focused("Pass between Bisi and Fatou")
+  tab.press("enter")
+  expect traced(tab) == [(2, 0), (2, 1), (1, 1)]
+}

@@ -1,0 +1,40 @@
+import test_tabs { css, wait }
+import ./steps { open_noon, round_by_the_east, set_off }
+
+with test_tabs
+
+test "nothing gives the call away until you've walked that far" {
+  tab = open_noon()
+  set_off(tab, "violet fans", round_by_the_east)
+  wait(2s)
+  expect tab.count(css(".heard, .wash, .finding, .ending, .crying")) == 0
+  expect tab.is_disabled("Pick up scarlet suns") and tab.count(css(".waymark")) == 0
+  wait(2s)
+  expect tab.count(css(".heard")) == 1 and tab.count(css(".crying")) == 1
+  wait(3s)
+  expect tab.count(css(".serene")) == 1 and tab.count(css(".billows")) == 0
+}
+
+test "a double click spends one exit" {
+  tab = open_noon()
+  tab.click("Leave by Drum Gate")
+  tab.double_click("An outrage! Storm off")
+  wait(10s)
+  expect tab.is_visible("3 exits left")
+}
+
+test "leaving for another square in the middle of a walk ends the walk" {
+  tab = open_noon()
+  set_off(tab, "violet fans", round_by_the_east)
+  wait(1500ms)
+  tab.click("Morning")
+  wait(5s)
+  expect tab.is_visible("3 exits left") and tab.count(css(".wash, .billows")) == 0
+}
+
+test "with reduced motion, the result comes at once" {
+  tab = open_noon()
+  tab.set_reduced_motion(true)
+  set_off(tab, "violet fans", round_by_the_east)
+  expect tab.count(css(".heard")) == 1
+}
