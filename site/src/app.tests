@@ -77,3 +77,9 @@ test "on a phone, the walk and the verdict are both in sight" {
   heading = tab.bounding_box(css(".verdict h2"))
   expect not heading.overlaps(tab.bounding_box(css(".stage"))) and 0.0 < heading.y < 670.0
 }
+
+test "random play never breaks the page" {
+  set_time_limit(240s)
+  tab = open_noon()
+  tab.run_random_steps(40)
+}

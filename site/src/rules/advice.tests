@@ -1,3 +1,4 @@
+import ./game { Game }
 import ./market { Market, Seed }
 
 type Deal = List<Print>
@@ -56,4 +57,21 @@ test "the advice takes the same course whatever the prints are" (seed: Seed) {
   (advice, usual) = (best_exit(gossip, []), best_exit(first, []))
   expect advice.route == usual.route
   expect gossip.cloths.find(advice.cloth) == first.cloths.find(usual.cloth)
+}
+
+test "following the advice wins real games" {
+  set_time_limit(300s)
+  square = each(Square.morning, Square.noon, Square.dusk)
+  routes = telling_routes(square)
+  for seed in 1..=40 {
+    var played = Game(Market(square, seed))
+    gossip = copy played.market.gossip
+    while deduction.suspects(gossip, played.exits).size > 1 {
+      Advice { cloth, route } = best_among(routes, gossip, played.exits)
+      expect played.storm_off(cloth, route)
+    }
+
+    played.stride_to(deduction.suspects(gossip, played.exits)[0])
+    expect played.is_won()
+  }
 }

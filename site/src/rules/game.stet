@@ -29,7 +29,12 @@ pub fn Game.storm_off(edit self, cloth: Print, route: Route) -> Bool {
   spec is_way_out = route.square == gossip.square and route.leads_out()
   claim result == (is_in_time and is_way_out and gossip.cloths.has(cloth))
   claim if result { @exits.size == old @exits.size + 1 } else { identical(self, old self) }
-  claim identical(@market, old @market)
+  claim if result {
+    @exits.last() is some(last) and last.cloth == cloth and last.route == route
+  }
+
+  claim every i in 0..old @exits.size { @exits[i] == (old @exits)[i] }
+  claim identical(@market, old @market) and @accused == old @accused
 
   if @is_over() or @exits_left() == 0 or not @market.gossip.cloths.has(cloth) { return false }
   if route.square != @market.gossip.square or not route.leads_out() { return false }

@@ -53,3 +53,11 @@ pub fn Exit.finding(self, stall: Stall) -> Finding? {
   if quiet.any(gap => gap is some(pair) and pair.has(stall)) { return :silence }
   if (try @cry_gap()).has(stall) { :cry } else { none }
 }
+
+// The harm would be a note of silence that led the player away from the very bolt that they want.
+pub proof fn silence_never_misleads(exit: Exit, bolts: [Print], stall: Stall) {
+  require exit.is_honest(bolts) and 0 <= stall < bolts.size
+  claim if exit.finding(stall) == :silence {
+    bolts[stall].dye != exit.cloth.dye and bolts[stall].motif != exit.cloth.motif
+  }
+}
