@@ -5,6 +5,9 @@ import ./cloth { CutFrom }
 import ./shapes
 import ./trail { Trail }
 
+// You haggle a step back from the start of the route, so as not to hide the queen.
+pub const step_back = Vector(0.0, 46.0)
+
 pub view Walker(print: Print, course: Trail, paces: F64, is_moving: Bool) {
   live faces_left = course.at(paces + 2.0).x < course.at(paces - 2.0).x - 4.0
 
@@ -16,7 +19,7 @@ pub view Walker(print: Print, course: Trail, paces: F64, is_moving: Bool) {
   </g>
   <Figure
     print={print}
-    at={course.at(paces)}
+    at={course.at(paces) + step_back * max(0.0, 1.0 - paces / 7.0)}
     faces_left={@faces_left}
     sway={if is_moving { (paces * 0.55).sin() } else { 0.0 }}
   />

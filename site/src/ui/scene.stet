@@ -89,6 +89,6 @@ view You() {
     }
     <Walker print={play.held} course={course} paces={walk.paces} is_moving={walk.beat == :walking}/>
   } else {
-    <Figure print={play.held} at={play.square.plan().junctions[throne]}/>
+    <Figure print={play.held} at={play.square.plan().junctions[throne] + walker.step_back}/>
   }
 }

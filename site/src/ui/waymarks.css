@@ -34,6 +34,9 @@
 .taken { --dot: 32%; }
 .taken::after { border-color: var(--cream); background: var(--dye); }
 
+/* You are the mark of the first junction. */
+#junction-0::after { display: none; }
+
 @media (max-width: 600px) {
   .waymark { width: 8%; }
 }
