@@ -83,3 +83,19 @@ test "random play never breaks the page" {
   tab = open_noon()
   tab.run_random_steps(40)
 }
+
+test "a stall's name, chalk and button are all on its own block" {
+  tab = open_noon()
+  tab.click("Chalk out Fatou")
+  scene = tab.bounding_box(css(".scene"))
+  ((left, top), (right, bottom)) = (steps.pixel(tab, 1, 1), steps.pixel(tab, 2, 2))
+  for target in [
+    css(".booth .name", text: "Fatou"),
+    css(".chalk"),
+    css(".scene [aria-pressed=true]"),
+  ] {
+    box = tab.bounding_box(target)
+    expect left < box.x - scene.x < right - box.width
+    expect top < box.y - scene.y < bottom - box.height
+  }
+}

@@ -16,6 +16,8 @@ test "one route gets a different call for each cloth, and the notebook has them 
     "Cried between Gifty and Kemi. Silent at Bisi, Coco, Gifty, Hawa.",
     "Let you go. Silent at Bisi, Coco, Dede, Gifty, Hawa.",
   ]
+  expect tab.texts(css(".ordinal")) == ["1", "2", "3", "4"]
+  expect tab.texts(css(".ending.dye-violet, .ending.dye-emerald")) == ["2", "4"]
   expect stalls_with(tab, ".cry") == [5, 9, 10]
   expect stalls_with(tab, ".silence .dye-violet") == [1, 2, 6, 7, 10]
   expect tab.is_visible("0 exits left") and tab.count(css(".waymark")) == 0
