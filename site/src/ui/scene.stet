@@ -31,9 +31,9 @@ pub view Scene() {
         <Ending exit={exit} index={index}/>
       }
     </Sheet>
-    <Sheet><You/></Sheet>
     if not play.current.is_over() { <StallButtons/> }
     if play.can_trace { <Waymarks/> }
+    <Sheet><You/></Sheet>
     if mood() == :saluting { <Sheet><Confetti cloths={play.gossip.cloths}/></Sheet> }
   </section>
 }
