@@ -57,6 +57,11 @@ pub fn stalls_with(tab: BrowserTab, mark: Str) -> List<Int> {
   List.filled_by(13, i => i).filter(i => tab.count(css("#stall-{i} {mark}")) > 0)
 }
 
+// The names of the bolts that have been brought out, stall by stall.
+pub fn unveiled_bolts(tab: BrowserTab) -> List<Text?> {
+  List.filled_by(tab.count(css(".bolt")), i => tab.attribute(css("#stall-{i} .bolt"), "data-print"))
+}
+
 pub fn stride_to(tab: BrowserTab, rival: Str) {
   tab.click("I know who has the twin")
   tab.click("Suspect {rival}")

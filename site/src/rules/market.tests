@@ -1,3 +1,6 @@
+import codec
+import sha256
+
 test "every stall hides a different bolt, and one is the twin" (square: Square, seed: Seed) {
   market = Market(square, seed)
   expect market.bolts.size == square.plan().blocks.size
@@ -23,3 +26,20 @@ fn resemblances(gossip: Gossip) -> List<List<Bool>> {
 test "the seed never changes which bolts resemble which cloths" (square: Square, seed: Seed) {
   expect resemblances(Market(square, seed).gossip) == resemblances(Market(square, 1).gossip)
 }
+
+// A link holds only a square and a seed. saves.tests spells out three of these deals.
+test "seeds are dealt as they were when links were first shared" {
+  var deals = ""
+  for square in Square.all {
+    for seed in List.filled_by(500, i => i + 1) + [2027, 999_999] {
+      market = Market(square, seed)
+      prints = market.gossip.cloths + market.gossip.stock + market.bolts
+      deals.add("{prints.map(print => print.name()).join(", ")}: {market.price}\n")
+    }
+  }
+
+  expect codec.hex(sha256.sha256(deals))
+    == "9f94d3dd9dd2022ed94dbfc53cafc66a82f7880f0f2c868bc6543180097f5b13"
+}
+
+expect [1, 999_998, 999_999].map(seed => next_seed(seed)) == [2, 999_999, 1]

@@ -1,0 +1,67 @@
+// Games as they were first saved, with what they meant worked out by hand. If one of these fails,
+// people's links and saved games have changed their meaning, so mend the code and not the text.
+import test_tabs { BrowserTab, css, open_blank_tab }
+import ./steps { stalls_with, stride_to, unveiled_bolts }
+
+with test_tabs
+
+const saved: [u8] = embed "saves.json"
+
+fn open_saved(address: Str) -> BrowserTab {
+  tab = open_blank_tab()
+  tab.store(:local, "visits", saved.utf8_lossy())
+  tab.visit(address)
+  tab.set_frame_rate(10)
+  tab
+}
+
+test "a saved morning has its exits and its chalk, and can still be won" {
+  tab = open_saved("/#morning-2027")
+  expect tab.texts(css(".goal strong")) == ["pink fans", "108,000 francs"]
+  expect tab.texts(css(".heard")) == [
+    "Cried between Gifty and Hawa. Silent at Ama, Gifty.",
+    "Cried between Ama and Bisi.",
+    "Let you go.",
+  ]
+  expect tab.is_visible("0 exits left") and stalls_with(tab, ".chalk") == [0, 6]
+  stride_to(tab, "Hawa")
+  expect tab.texts(css(".price")) == ["108,000 54,000 francs"]
+  expect unveiled_bolts(tab) == [
+    "pink cowries", "gold fish", "emerald swallows", "indigo suns", "turquoise suns", "indigo fish",
+    "emerald ripples", "pink fans",
+  ]
+}
+
+test "a noon that was saved as won is still won" {
+  tab = open_saved("/#noon-2027")
+  expect tab.texts(css(".heard")) == [
+    "Cried between Fatou and Gifty. Silent at Bisi, Coco.",
+    "Cried between Gifty and Kemi. Silent at Coco, Dede, Gifty, Hawa.",
+    "Let you go. Silent at Ama, Bisi, Coco, Dede, Fatou, Gifty, Hawa.",
+  ]
+  expect tab.texts(css(".price, .whereabouts"))
+    == ["66,000 33,000 francs", "The twin was under Efua’s counter."]
+  expect unveiled_bolts(tab) == [
+    "pink keys", "gold swallows", "indigo fish", "gold keys", "scarlet ripples", "violet ripples",
+    "pink swallows", "pink fish", "indigo swallows", "indigo keys", "scarlet fans", "gold fish",
+  ]
+}
+
+test "a dusk that was saved last, and as lost, opens by itself and is still lost" {
+  tab = open_saved("/")
+  expect tab.address() == "/#dusk-2027"
+  expect tab.texts(css(".heard")) == [
+    "Cried between Bisi and Gifty. Silent at Bisi, Coco.",
+    "Cried between Hawa and Lami. Silent at Coco, Dede, Gifty, Hawa.",
+    "Cried between Efua and Fatou. Silent at Ama, Efua.",
+    "Let you go. Silent at Dede, Hawa, Ife, Mansa.",
+    "Cried between Fatou and Kemi. Silent at Jojo, Kemi.",
+  ]
+  expect tab.texts(css(".price, .whereabouts"))
+    == ["98,000 francs", "Fatou had only indigo cowries. The twin was under Gifty’s counter."]
+  expect unveiled_bolts(tab) == [
+    "emerald suns", "violet swallows", "turquoise ripples", "turquoise swallows", "turquoise suns",
+    "indigo cowries", "indigo keys", "gold ripples", "gold fish", "violet fish", "gold swallows",
+    "pink keys", "gold suns",
+  ]
+}
