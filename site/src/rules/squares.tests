@@ -1,7 +1,8 @@
-import ./plan { Gap, throne }
+import ./plan { Gap, Junction, Stall, throne }
 
 expect Square.all.map(square => square.plan().blocks.size) == [8, 12, 13]
 expect Square.all.map(square => square.plan().junctions.size) == [21 + 4, 20 + 4, 40 + 4]
+expect Square.all.map(square => square.exits_allowed) == [3, 4, 5]
 
 test "at noon, only the avenue straight ahead of the queen runs between two stalls" {
   gaps = grid.neighbors[throne].filter_map(next => grid.gap(throne, next))
@@ -24,6 +25,69 @@ test "a gap's stalls are drawn on opposite sides of its avenue" (square: Square)
       expect sides[0] * sides[1] < 0.0
     }
   }
+}
+
+fn avenues(plan: Plan) -> List<(Junction, Junction)> {
+  var all = List<(Junction, Junction)>()
+  for from, neighbors in plan.neighbors {
+    for to in neighbors { all.push((from, to)) }
+  }
+
+  all
+}
+
+// Each pair of stalls that has an avenue between them, by the initials of their names.
+fn facing_pairs(plan: Plan) -> Text {
+  gaps =
+    avenues(plan).filter(((from, to)) => from < to).filter_map(((from, to)) => plan.gap(from, to))
+  gaps.map(gap => "{Char(u8(65 + gap.one))}{Char(u8(65 + gap.other))}").sorted().join(" ")
+}
+
+//      G   A        A B C D       A B C D
+//    F   H   B      E F G H      E F G H I
+//      E D C        I J K L       J K L M
+test "there's one gap for each two stalls that face each other, and no other" {
+  expect facing_pairs(wheel) == "AB AG AH BC BH CD CH DE DH EF EH FG FH GH"
+  expect facing_pairs(grid) == "AB AE BC BF CD CG DH EF EI FG FJ GH GK HL IJ JK KL"
+  expect facing_pairs(honeycomb)
+    == "AB AE AF BC BF BG CD CG CH DH DI EF EJ FG FJ FK GH GK GL HI HL HM IM JK KL LM"
+}
+
+// The stalls whose blocks are drawn over this point. A ray from inside an outline crosses it an odd
+// number of times.
+fn stalls_at(plan: Plan, point: Vector) -> List<Stall> {
+  plan.stalls().filter(stall => {
+    corners = plan.blocks[stall].map(corner => plan.junctions[corner])
+    var crossings = 0
+    for i, a in corners {
+      b = corners[(i + 1) % corners.size]
+      if (a.y > point.y) == (b.y > point.y) { continue }
+      if a.toward(b, (point.y - a.y) / (b.y - a.y)).x > point.x { crossings += 1 }
+    }
+
+    crossings % 2 == 1
+  })
+}
+
+// This goes by the picture alone, and not by which corners the plan takes two blocks to share.
+test "all along every avenue, its gap is the stalls to your left and your right" {
+  plan = each(Square.morning, Square.noon, Square.dusk).plan()
+  for (from, to) in avenues(plan) {
+    (start, end) = (plan.junctions[from], plan.junctions[to])
+    sideways = (end - start).across() * 3.0
+    for share in [0.1, 0.5, 0.9] {
+      at = start.toward(end, share)
+      (left, right) = (stalls_at(plan, at - sideways), stalls_at(plan, at + sideways))
+      beside = (left + right).sorted()
+      expect left.size <= 1 and right.size <= 1 and plan.stalls_beside(from, to) == beside
+      expect plan.gap(from, to) == if beside is [one, other] { Gap { one, other } } else { none }
+    }
+  }
+}
+
+test "each stall stands on its own block" {
+  plan = each(Square.morning, Square.noon, Square.dusk).plan()
+  for stall in plan.stalls() { expect stalls_at(plan, plan.center_of(stall)) == [stall] }
 }
 
 test "each gate is a dead end that's joined to a stall's corner" (square: Square) {
