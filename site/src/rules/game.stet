@@ -16,8 +16,13 @@ pub type Game {
   claim every exit in @exits {
     exit.route.square == @market.gossip.square and exit.route.leads_out()
   }
+  claim if @accused is some(stall) { 0 <= stall < @market.bolts.size }
 
-pub fn Game.new(market: Market) -> Game { Game { market } }
+pub fn Game.new(market: Market) -> Game {
+  claim identical(result.market, market) and result.exits.is_empty() and result.accused is none
+
+  Game { market }
+}
 
 pub fn Game.exits_left(self) -> Int { @market.gossip.square.exits_allowed - @exits.size }
 pub fn Game.is_over(self) -> Bool { @accused is not none }
@@ -44,9 +49,9 @@ pub fn Game.storm_off(edit self, cloth: Print, route: Route) -> Bool {
 
 // There's only one stride, so any later one is ignored.
 pub fn Game.stride_to(edit self, stall: Stall) {
-  claim if old @accused is not none { identical(self, old self) }
-  claim if old @accused is none and 0 <= stall < @market.bolts.size { @accused == stall }
-  claim identical(@market, old @market)
+  spec is_allowed = old @accused is none and 0 <= stall < old @market.bolts.size
+  claim if is_allowed { @accused == stall } else { identical(self, old self) }
+  claim identical(@market, old @market) and identical(@exits, old @exits)
 
   if not @is_over() and 0 <= stall < @market.bolts.size { @accused = stall }
 }

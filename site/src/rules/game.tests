@@ -27,3 +27,13 @@ test "a wrong stride ends the game at the full price" {
   expect game.is_over() and not game.is_won() and game.price() == noon.price
   expect not game.storm_off(finest, noon_route("SWWW"))
 }
+
+test "a stride keeps the exits, and one to a stall that isn't there doesn't count" {
+  var game = Game(noon)
+  expect game.storm_off(finest, noon_route("SWWW"))
+  before = copy game
+  for nowhere in [-1, 12] { game.stride_to(nowhere) }
+  expect game == before
+  game.stride_to(11)
+  expect game.accused == 11 and game.exits == before.exits
+}

@@ -28,6 +28,10 @@ pub fn Route.gaps(self) -> List<Gap?> {
 
 // Adds one avenue, or returns false if the route can't go that way.
 pub fn Route.step(edit self, to: Junction) -> Bool {
+  spec before = old @stops
+  claim result == (@square.plan().has_avenue(before[before.size - 1], to) and not before.has(to))
+  claim @square == old @square and @stops == if result { before + [to] } else { before }
+
   if not @square.plan().has_avenue(@end(), to) or @stops.has(to) { return false }
   @stops.push(to)
   true
