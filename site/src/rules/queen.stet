@@ -6,6 +6,7 @@ import ./route { Route }
 // One storming off. `call` counts the avenues that were walked before the one on which she cried
 // out, and is none if she let you go.
 pub data Exit { cloth: Print, route: Route, call: Int? }
+  where call is none or 0 <= (call else 0) < route.stops.size - 1
 
 // The brief's rule: this avenue of the route runs between two stalls, and either hides a bolt that
 // shares the cloth's color or motif.
@@ -40,14 +41,31 @@ pub fn first_call(gaps: [Gap?], is_feared: fn(Stall) -> Bool) -> Int? {
   gaps.find_where(gap => gap is some(pair) and (is_feared(pair.one) or is_feared(pair.other)))
 }
 
+spec fn Exit.gap_at(self, avenue: Int) -> Gap? {
+  @route.square.plan().gap(@route.stops[avenue], @route.stops[avenue + 1])
+}
+
+spec fn Exit.passes(self, avenue: Int, stall: Stall) -> Bool {
+  @gap_at(avenue) is some(gap) and (stall == gap.one or stall == gap.other)
+}
+
 // The stalls that you were between when she cried out.
-pub fn Exit.cry_gap(self) -> Gap? { @route.gaps()[try @call] }
+pub fn Exit.cry_gap(self) -> Gap? {
+  claim if @call is some(avenue) { result == @gap_at(avenue) } else { result is none }
+
+  @route.gaps()[try @call]
+}
 
 // What one exit showed about one stall.
 pub type Finding = silence | cry
 
 // A stall that was passed in silence is innocent, even if she cried beside it later.
 pub fn Exit.finding(self, stall: Stall) -> Finding? {
+  spec was_silent = any avenue in 0..(@call else (@route.stops.size - 1)) { @passes(avenue, stall) }
+  spec was_cried_at = @call is some(avenue) and @passes(avenue, stall)
+  claim (result == :silence) == was_silent
+  claim (result == :cry) == (was_cried_at and not was_silent)
+
   gaps = @route.gaps()
   quiet = gaps[..(@call else gaps.size)]
   if quiet.any(gap => gap is some(pair) and pair.has(stall)) { return :silence }
@@ -60,4 +78,27 @@ pub proof fn silence_never_misleads(exit: Exit, bolts: [Print], stall: Stall) {
   claim if exit.finding(stall) == :silence {
     bolts[stall].dye != exit.cloth.dye and bolts[stall].motif != exit.cloth.motif
   }
+}
+
+// The notebook and her protest name two stalls whenever she cried, and one of them is to blame.
+pub proof fn a_cry_names_a_threat(exit: Exit, bolts: [Print]) {
+  require exit.is_honest(bolts)
+  claim (exit.cry_gap() is none) == (exit.call is none)
+  claim if exit.cry_gap() is some(gap) {
+    any stall in 0..bolts.size {
+      (stall == gap.one or stall == gap.other)
+        and (bolts[stall].dye == exit.cloth.dye or bolts[stall].motif == exit.cloth.motif)
+    }
+  }
+}
+
+// The harm would be a note of a cry at a stall that she didn't name, or none at the one that's to
+// blame.
+pub proof fn a_cry_never_misleads(exit: Exit, bolts: [Print], stall: Stall) {
+  require exit.is_honest(bolts) and 0 <= stall < bolts.size
+
+  spec is_named = exit.cry_gap() is some(gap) and (stall == gap.one or stall == gap.other)
+  spec is_feared = bolts[stall].dye == exit.cloth.dye or bolts[stall].motif == exit.cloth.motif
+  claim if exit.finding(stall) == :cry { is_named }
+  claim if is_named and is_feared { exit.finding(stall) == :cry }
 }
