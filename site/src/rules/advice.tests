@@ -1,11 +1,13 @@
 import ./game { Game }
+import ./helpers { wander }
 import ./market { Market, Seed }
+import ./queen { bolts_that_matter }
 
 type Deal = List<Print>
 
 // Every way to place the stock's first three bolts, which include all that resemble any cloth.
 fn every_deal(stock: [Print], placed: Int = 0) -> List<Deal> {
-  if placed == 3 { return [stock[3..]] }
+  if placed == bolts_that_matter { return [stock[placed..]] }
   every_deal(stock, placed: placed + 1).flat_map(rest => {
     List.filled_by(rest.size + 1, at => rest[..at] + [stock[placed]] + rest[at..])
   })
@@ -45,9 +47,15 @@ test "wherever the bolts are hidden, the advice makes certain of the twin in tim
   (square, deal_count, needed) =
     each((Square.morning, 336, 2), (Square.noon, 1320, 4), (Square.dusk, 1716, 5))
   gossip = Market(square, 1).gossip
-  expect gossip.stock[3..].all(bolt => not gossip.cloths.any(cloth => cloth.resembles(bolt)))
+  expect gossip.stock[bolts_that_matter..].all(
+    bolt => not gossip.cloths.any(cloth => cloth.resembles(bolt))
+  )
   deals = every_deal(gossip.stock)
-  expect Set.of(deals).size == deal_count
+  placings = deals.map(bolts => gossip.stock[..bolts_that_matter].map(bolt => bolts.find(bolt)))
+  expect Set.of(deals).size == deal_count and Set.of(placings).size == deal_count
+  expect deals.all(
+    bolts => bolts.size == gossip.stock.size and Set.of(bolts) == Set.of(gossip.stock)
+  )
   expect most_exits(telling_routes(square), gossip, [], deals) == needed
 }
 
@@ -59,19 +67,49 @@ test "the advice takes the same course whatever the prints are" (seed: Seed) {
   expect gossip.cloths.find(advice.cloth) == first.cloths.find(usual.cloth)
 }
 
-test "following the advice wins real games" {
+// The same exits, with the cloths that are in the same places on another table.
+fn retold(exits: [Exit], from: Gossip, to: Gossip) -> List<Exit> {
+  exits.map(exit => {
+    place = from.cloths.find(exit.cloth) else panic("it isn't one of her cloths")
+    Exit { ..exit, cloth: to.cloths[place] }
+  })
+}
+
+test "following the advice wins real games, by the course that it takes for the first seed" {
   set_time_limit(300s)
   square = each(Square.morning, Square.noon, Square.dusk)
   routes = telling_routes(square)
+  first = Market(square, 1).gossip
   for seed in 1..=40 {
     var played = Game(Market(square, seed))
     gossip = copy played.market.gossip
     while deduction.suspects(gossip, played.exits).size > 1 {
       Advice { cloth, route } = best_among(routes, gossip, played.exits)
+      usual = best_among(routes, first, retold(played.exits, gossip, first))
+      expect route == usual.route and gossip.cloths.find(cloth) == first.cloths.find(usual.cloth)
       expect played.storm_off(cloth, route)
     }
 
     played.stride_to(deduction.suspects(gossip, played.exits)[0])
     expect played.is_won()
+  }
+}
+
+// The verdict counts the suspects to tell luck from skill, whether or not the advice was followed.
+test "after any exits, the suspects are just where the twin is in the deals that sound alike" (
+  square: Square,
+  seed: Seed,
+  walks: [[u8; 10]; 3],
+) {
+  set_time_limit(120s)
+  market = Market(square, seed)
+  cloths = market.gossip.cloths
+  var exits = List<Exit>(), deals = every_deal(market.gossip.stock)
+  for turns in walks {
+    exit = Exit(cloths[Int(turns[0]) % cloths.size], wander(square, turns[1..]), market.bolts)
+    deals.retain(bolts => Exit(exit.cloth, exit.route, bolts).call == exit.call)
+    exits.push(exit)
+    twins = Set.of(deals.filter_map(bolts => bolts.find(cloths[0])))
+    expect deduction.suspects(market.gossip, exits) == twins.keys().sorted()
   }
 }

@@ -1,4 +1,5 @@
 // When the queen calls you back.
+import ./market { Gossip, Market }
 import ./plan { Gap, Stall }
 import ./prints { Print }
 import ./route { Route }
@@ -101,4 +102,41 @@ pub proof fn a_cry_never_misleads(exit: Exit, bolts: [Print], stall: Stall) {
   spec is_feared = bolts[stall].dye == exit.cloth.dye or bolts[stall].motif == exit.cloth.motif
   claim if exit.finding(stall) == :cry { is_named }
   claim if is_named and is_feared { exit.finding(stall) == :cry }
+}
+
+// The tests of the advice try every way to place this many of the stock's first bolts.
+pub const bolts_that_matter = 3
+
+// This takes those tests from one seed to every seed. Place the sample's first bolts where a real
+// market has its own. Then the twin is at the same stall, and the matching exit gets the same call,
+// so whatever solves the sample solves the market.
+pub proof fn a_market_plays_like_its_sample(
+  real: Market,
+  exit: Exit,
+  sample: Gossip,
+  sample_bolts: [Print],
+  sample_exit: Exit,
+  cloth: Int,
+) {
+  require sample.sets_the_usual_puzzle() and sample.square == real.gossip.square
+  require is_permutation(sample_bolts, sample.stock)
+  require every stall, bolt in real.bolts {
+    every b in 0..bolts_that_matter {
+      (bolt == real.gossip.stock[b]) == (sample_bolts[stall] == sample.stock[b])
+    }
+  }
+
+  require 0 <= cloth < sample.cloths.size and exit.route == sample_exit.route
+  require exit.cloth == real.gossip.cloths[cloth] and sample_exit.cloth == sample.cloths[cloth]
+  require exit.is_honest(real.bolts) and sample_exit.is_honest(sample_bolts)
+  claim exit.call == sample_exit.call
+  claim every stall, bolt in real.bolts {
+    (bolt == real.gossip.cloths[0]) == (sample_bolts[stall] == sample.cloths[0])
+  }
+
+  prove every stall, bolt in real.bolts {
+    bolt.resembles(exit.cloth) == sample_bolts[stall].resembles(sample_exit.cloth)
+  } by {
+    prove real.gossip.stock.has(bolt) and sample.stock.has(sample_bolts[stall])
+  }
 }
