@@ -39,6 +39,7 @@ pub live is_deciding = not @current.is_over() and not walk.is_under_way
 pub live can_trace = @is_deciding and not @is_choosing and @current.exits_left() > 0
 pub live is_storming = not @current.is_over() and walk.is_under_way
 pub live is_unveiled = @current.is_over() and not walk.is_under_way
+pub live unveiled = if @is_unveiled { @current.unveiled() } else { none }
 
 // These are the exits that the player has seen to the end.
 pub live exits = @current.exits[..@current.exits.size - (if @is_storming { 1 } else { 0 })].list()

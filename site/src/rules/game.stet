@@ -56,7 +56,16 @@ pub fn Game.stride_to(edit self, stall: Stall) {
   if not @is_over() and 0 <= stall < @market.bolts.size { @accused = stall }
 }
 
+// The bolt under each stall's counter, once the stride has been made.
+pub fn Game.unveiled(self) -> List<Print>? {
+  claim if @accused is none { result is none } else { result == @market.bolts }
+
+  if @is_over() { @market.bolts } else { none }
+}
+
 pub fn Game.is_won(self) -> Bool {
+  claim result == (@accused is some(stall) and @market.bolts[stall] == @market.gossip.cloths[0])
+
   @accused is some(stall) and @market.bolts.get(stall) == @market.gossip.finest()
 }
 

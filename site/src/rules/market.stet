@@ -54,8 +54,9 @@ pub spec fn Gossip.sets_the_usual_puzzle(self) -> Bool {
 pub type Market {
   pub readonly gossip: Gossip,
   pub readonly seed: Seed,
-  // The bolt under each stall's counter.
-  pub readonly bolts: List<Print>,
+  // The bolt under each stall's counter. Only the rules can read it, and the page has to wait for
+  // `Game.unveiled`.
+  internal readonly bolts: List<Print>,
   pub readonly price: Int,
 }
   claim is_permutation(@bolts, @gossip.stock)

@@ -18,11 +18,26 @@ test "the twin turns up at every stall" (square: Square) {
   expect stalls.size == square.plan().blocks.size
 }
 
+test "a bolt's place on the public list says nothing of its stall" {
+  set_time_limit(120s)
+  square = each(Square.morning, Square.noon, Square.dusk)
+  stalls = square.plan().blocks.size
+  var times = Map<(Int, Int?), Int>()
+  for seed in 1..=200 * stalls {
+    market = Market(square, seed)
+    for place, bolt in market.gossip.stock {
+      times.get_or_insert((place, market.bolts.find(bolt)), 0) += 1
+    }
+  }
+
+  // Each should come up 200 times, and this allows five standard deviations.
+  expect times.size == stalls * stalls and times.all((_, count) => 130 < count < 270)
+}
+
 fn resemblances(gossip: Gossip) -> List<List<Bool>> {
   gossip.cloths.map(cloth => gossip.stock.map(bolt => bolt.resembles(cloth)))
 }
 
-// This is why a test of every way to hide one seed's bolts covers all the other seeds too.
 test "the seed never changes which bolts resemble which cloths" (square: Square, seed: Seed) {
   expect resemblances(Market(square, seed).gossip) == resemblances(Market(square, 1).gossip)
 }

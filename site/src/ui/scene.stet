@@ -67,10 +67,10 @@ view Stalls() {
     }
   </Sheet>
   <Sheet>
-    for i, bolt in play.current.market.bolts key i {
+    for i in 0..play.stall_count {
       <g id="stall-{i}" transform={at_stall(i)}>
-        if play.is_unveiled {
-          <Bolt print={bolt} gossip={play.gossip}/>
+        if play.unveiled is some(bolts) {
+          <Bolt print={bolts[i]} gossip={play.gossip}/>
         } else if play.chalked.has(i) {
           <ChalkCross/>
         }

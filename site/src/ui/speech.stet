@@ -30,8 +30,8 @@ view LastWords(stall: Stall) {
     <Yours words={lines.challenge(stall)}/>
   } else if play.current.is_won() {
     <Hers shout="Half price!" words={lines.salute(stall, @turn)}/>
-  } else {
-    <Hers words={lines.gloat(stall, play.current.market.bolts[stall], @turn)}/>
+  } else if play.unveiled is some(bolts) {
+    <Hers words={lines.gloat(stall, bolts[stall], @turn)}/>
   }
 }
 

@@ -75,7 +75,7 @@ fn copy_link() {
 }
 
 fn whereabouts(accused: Stall) -> Text {
-  bolts = play.current.market.bolts
+  bolts = play.unveiled else panic("the verdict comes after the stride")
   twin = bolts.find(play.gossip.finest()) else panic("every market has a twin")
   found = "The twin was under {names.rival(twin)}’s counter."
   if twin == accused {
