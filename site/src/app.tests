@@ -1,6 +1,10 @@
 import test_tabs { css, open_tab, wait }
+import ./names
+import ./rules/squares { Square }
+import ./rules/vector { Vector }
 import ./steps {
-  open_noon, past_fatou, rehearse, round_by_the_east, set_off, stalls_with, stride_to, traced,
+  open_noon, past_fatou, place_of, rehearse, round_by_the_east, set_off, stalls_with, stride_to,
+  traced,
 }
 
 with test_tabs
@@ -14,6 +18,33 @@ test "each square shows its own stalls, with bunting over every avenue between t
   expect tab.count(css(".booth")) == 12 and tab.count(css(".bunting")) == 17
   tab.click("Dusk")
   expect tab.count(css(".booth")) == 13 and tab.count(css(".bunting")) == 26
+}
+
+fn is_at(place: (Int, Int), point: Vector) -> Bool {
+  Vector(F64(place.0), F64(place.1)).distance_to(point) < 2.0
+}
+
+test "each square's stalls, notes and bunting are drawn where its plan has them" {
+  square = each(Square.morning, Square.noon, Square.dusk)
+  plan = square.plan()
+  tab = open_tab("/#{square.name}-1")
+  for stall in plan.stalls() {
+    for target in [css("g:has(> .booth)", text: names.rival(stall)), css("#stall-{stall}")] {
+      expect is_at(place_of(tab, target), plan.center_of(stall))
+    }
+  }
+
+  // The pavilion comes after the last of the bunting.
+  strung = List.filled_by(
+    tab.count(css(".bunting")),
+    i => place_of(tab, css(".bunting:nth-last-child({i + 2})")),
+  )
+  for from, neighbors in plan.neighbors {
+    for to in neighbors {
+      middle = (plan.junctions[from] + plan.junctions[to]) / 2.0
+      expect strung.any(place => is_at(place, middle)) == (plan.gap(from, to) is not none)
+    }
+  }
 }
 
 test "the cloth in hand decides which bolts she's said to cry at" {

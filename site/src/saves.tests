@@ -1,19 +1,10 @@
-// Games as they were first saved, with what they meant worked out by hand. If one of these fails,
-// people's links and saved games have changed their meaning, so mend the code and not the text.
-import test_tabs { BrowserTab, css, open_blank_tab }
-import ./steps { stalls_with, stride_to, unveiled_bolts }
+// saves.json has games as they were first saved, and here is what they meant, worked out by hand.
+// If one of these fails, people's links and saved games have changed their meaning, so mend the
+// code and not the text.
+import test_tabs { css }
+import ./steps { open_saved, stalls_with, stride_to, unveiled_bolts }
 
 with test_tabs
-
-const saved: [u8] = embed "saves.json"
-
-fn open_saved(address: Str) -> BrowserTab {
-  tab = open_blank_tab()
-  tab.store(:local, "visits", saved.utf8_lossy())
-  tab.visit(address)
-  tab.set_frame_rate(10)
-  tab
-}
 
 test "a saved morning has its exits and its chalk, and can still be won" {
   tab = open_saved("/#morning-2027")

@@ -1,8 +1,19 @@
 // Steps and questions that the page tests share.
-import test_tabs { BrowserTab, css, open_tab, wait }
+import test_tabs { BrowserTab, css, open_blank_tab, open_tab, wait }
 
 pub fn open_noon() -> BrowserTab {
   tab = open_tab("/#noon-1")
+  tab.set_frame_rate(10)
+  tab
+}
+
+const saved: [u8] = embed "saves.json"
+
+// Opens a browser in which market 2027 has been played in each square.
+pub fn open_saved(address: Str) -> BrowserTab {
+  tab = open_blank_tab()
+  tab.store(:local, "visits", saved.utf8_lossy())
+  tab.visit(address)
   tab.set_frame_rate(10)
   tab
 }
@@ -22,6 +33,17 @@ pub fn points_of(tab: BrowserTab, selector: Str) -> List<(Int, Int)> {
     .list()
     .filter_map(word => (try word.to_float()).round().to_int())
   List.filled_by(numbers.size / 2, i => (numbers[2 * i], numbers[2 * i + 1]))
+}
+
+// Where an element's transform moves it to.
+pub fn place_of(tab: BrowserTab, target: Str) -> (Int, Int) {
+  transform = tab.attribute(target, "transform") else panic("it isn't moved")
+  numbers = transform.cut(')').0
+    .replace("translate(", "")
+    .words()
+    .list()
+    .filter_map(word => (try word.to_float()).floor().to_int())
+  (numbers[0], numbers[1])
 }
 
 // A corner of the noon square, in pixels from the top left of the picture.

@@ -1,5 +1,8 @@
-import test_tabs { css }
-import ../steps { open_noon, points_of, rehearse, round_by_the_east, stalls_with }
+import test_tabs { BrowserTab, css }
+import ../names
+import ../steps {
+  open_noon, open_saved, place_of, points_of, rehearse, round_by_the_east, stalls_with,
+}
 
 with test_tabs
 
@@ -42,4 +45,91 @@ test "a notebook entry picks out its own dye" {
   expect tab.count(css(".faded")) == 1 and tab.count(css(".faded .wash.dye-violet")) == 1
   tab.click(css(".notebook li:first-child button"))
   expect tab.count(css(".faded")) == 0
+}
+
+// Each stall that has notes, with the kind and the color of each, in order.
+fn notes(tab: BrowserTab) -> List<Text> {
+  stalls_with(tab, ".finding").map(stall => {
+    row = List.filled_by(tab.count(css("#stall-{stall} .finding")), i => {
+      note = "#stall-{stall} > :nth-last-child({i + 1}) > .finding"
+      classes = [note, "{note} .tile > g"].filter_map(part => tab.attribute(css(part), "class"))
+      classes.join(" ").replace("finding ", "").replace("dye-", "")
+    })
+
+    "{names.rival(stall)}: {row.reversed().join(", ")}"
+  })
+}
+
+// saves.tests has the notebook's words for these games.
+test "in each square, the stalls have just the notes that the exits left" {
+  expect notes(open_saved("/#morning-2027")) == [
+    "Ama: silence scarlet, cry pink",
+    "Bisi: cry pink",
+    "Gifty: silence scarlet",
+    "Hawa: cry scarlet",
+  ]
+  expect notes(open_saved("/#noon-2027")) == [
+    "Ama: silence scarlet",
+    "Bisi: silence violet, silence scarlet",
+    "Coco: silence violet, silence turquoise, silence scarlet",
+    "Dede: silence turquoise, silence scarlet",
+    "Fatou: cry violet, silence scarlet",
+    "Gifty: cry violet, silence turquoise, silence scarlet",
+    "Hawa: silence turquoise, silence scarlet",
+    "Kemi: cry turquoise",
+  ]
+  expect notes(open_saved("/#dusk-2027")) == [
+    "Ama: silence indigo",
+    "Bisi: silence scarlet",
+    "Coco: silence scarlet, silence pink",
+    "Dede: silence pink, silence indigo",
+    "Efua: silence indigo",
+    "Fatou: cry indigo, cry indigo",
+    "Gifty: cry scarlet, silence pink",
+    "Hawa: silence pink, silence indigo",
+    "Ife: silence indigo",
+    "Jojo: silence indigo",
+    "Kemi: silence indigo",
+    "Lami: cry pink",
+    "Mansa: silence indigo",
+  ]
+}
+
+// An exit's dye stops at the middle of the avenue where she cried, or else at its gate.
+type Stop { dye: Text, x: Int, y: Int, is_cry: Bool }
+
+fn cry(dye: Str, x: Int, y: Int) -> Stop { Stop { dye, x, y, is_cry: true } }
+fn gate(dye: Str, x: Int, y: Int) -> Stop { Stop { dye, x, y, is_cry: false } }
+
+fn Stop.is_within(self, distance: Int, point: (Int, Int)) -> Bool {
+  (point.0 - @x).abs() < distance and (point.1 - @y).abs() < distance
+}
+
+fn expect_stops(address: Str, stops: [Stop]) {
+  tab = open_saved(address)
+  expect tab.count(css(".wash")) == stops.size and tab.count(css(".ending")) == stops.size
+  for i, stop in stops {
+    // The backdrop and the queen come before the washes.
+    wash = ".dried:nth-child({i + 3}) .wash.dye-{stop.dye}"
+    edge = points_of(tab, "{wash} path.pigment")
+    expect stop.is_within(30, edge[edge.size / 2])
+    expect (tab.count(css("{wash} circle.bleed")) == 1) == stop.is_cry
+
+    // A number on a gate is lifted onto its arch.
+    number = place_of(tab, css(".ending.dye-{stop.dye}", text: "{i + 1}"))
+    expect stop.is_within(if stop.is_cry { 30 } else { 40 }, number)
+  }
+}
+
+test "in each square, every exit's dye and number stop where she cried, or at the gate" {
+  expect_stops("/#morning-2027", [
+    cry("scarlet", 485, 494), cry("pink", 776, 455), gate("pink", 150, 830),
+  ])
+  expect_stops("/#noon-2027", [
+    cry("violet", 550, 554), cry("turquoise", 652, 646), gate("scarlet", 1048, 463),
+  ])
+  expect_stops("/#dusk-2027", [
+    cry("scarlet", 501, 466), cry("pink", 697, 646), cry("indigo", 256, 556),
+    gate("indigo", 746, 895), cry("indigo", 403, 646),
+  ])
 }
