@@ -1,4 +1,4 @@
-import test_tabs { css, open_blank_tab, wait }
+import test_tabs { BrowserTab, css, open_blank_tab, wait }
 import ./steps {
   open_noon, past_fatou, rehearse, round_by_the_east, set_off, stalls_with, stride_to,
 }
@@ -52,4 +52,27 @@ test "the game goes on when nothing can be saved" {
   stride_to(tab, "Fatou")
   tab.click("Another noon market")
   expect tab.address() == "/#noon-2"
+}
+
+fn open_with(visits: [Text], address: Str) -> BrowserTab {
+  tab = open_blank_tab()
+  tab.store(:local, "visits", "[{visits.join(",")}]")
+  tab.visit(address)
+  tab
+}
+
+fn finished_noon(seed: Int) -> Text { `{"square": "noon", "accused": 0, "seed": ` + "{seed}}" }
+
+test "200 markets are remembered, and one more forgets the one that was left longest ago" {
+  tab = open_with(List.filled_by(200, i => finished_noon(i + 1)), "/#noon-1")
+  for (seed, is_finished) in [(201, false), (1, true), (3, true), (200, true), (2, false)] {
+    tab.visit("/#noon-{seed}")
+    expect tab.is_visible(css(".verdict")) == is_finished
+  }
+}
+
+test "another market is the next that isn't finished, going round after the last" {
+  tab = open_with([1, 2, 4, 999_999].map(finished_noon), "/#noon-999999")
+  tab.click("Another noon market")
+  expect tab.address() == "/#noon-3"
 }

@@ -34,6 +34,8 @@ pub fn Visit.is_to(self, square: Square, seed: Seed) -> Bool { @square == square
 
 // Moves that the rules refuse are left out.
 pub fn Visit.replayed(self) -> Game {
+  claim result.market.gossip.square == @square and result.market.seed == @seed
+
   var played = Game(Market(@square, @seed))
   for move in @moves {
     var path = Route(@square)

@@ -1,4 +1,4 @@
-import ./helpers { wander }
+import ./helpers { noon_route, wander }
 
 expect parse_name("noon-12") == some((Square.noon, 12))
 expect parse_name(each("", "noon", "noon-0", "noon-1000000", "night-1", "noon--1")) is none
@@ -23,4 +23,21 @@ test "any saved moves at all give a game that can be drawn" (saved: Visit) {
   played = saved.replayed()
   expect played.exits_left() >= 0
   expect 0 <= (played.accused else 0) < saved.square.plan().blocks.size
+}
+
+test "a save that's been tampered with keeps only its lawful moves" {
+  gossip = Market(:noon, 1).gossip
+  (cloth, out) = (gossip.finest(), noon_route("SWWW"))
+  unlawful: List<Move> = [
+    Move { cloth, steps: out.stops[2..] },
+    Move { cloth, steps: out.stops[1..4] },
+    Move { cloth, steps: out.stops[1..] + [99] },
+    Move { cloth: gossip.stock[11], steps: out.stops[1..] },
+  ]
+  lawful = Move { cloth, steps: out.stops[1..] }
+  (saved, kept) = each((1, 1), (5, 4))
+  moves = unlawful + List.filled(saved, lawful)
+  played = Visit { square: :noon, seed: 1, moves, accused: 12 }.replayed()
+  expect played.exits.size == kept and not played.is_over()
+  expect played.exits.all(exit => exit.cloth == cloth and exit.route == out)
 }

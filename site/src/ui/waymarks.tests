@@ -69,3 +69,12 @@ test "Enter takes a step, and moves the focus to the next choice" {
   tab.press("enter")
   expect traced(tab) == [(2, 0), (2, 1), (1, 1)]
 }
+
+test "you're warned of a route that would waste an exit" {
+  tab = open_noon()
+  for step in ["Go round the outside of Bisi", "Go round the outside of Ama"] { tab.click(step) }
+  tab.press_in("Leave by Kola Gate", "enter")
+  expect tab.texts(css(".prompt"))
+    == ["This way to Kola Gate never passes between two stalls, so you’d learn nothing."]
+  expect tab.is_focused("An outrage! Storm off")
+}
