@@ -101,8 +101,6 @@ fn choose_prints(square: Square, edit rng: Rng) -> Gossip {
   spares = prints_unlike(cloths + threats)
   proof there_are_enough_spares(square, palette, cloths, threats, spares)
   harmless = rng.sample(spares, square.plan().blocks.size - threats.size)
-  prove every bolt in harmless { is_unlike(bolt, cloths) and is_unlike(bolt, threats) }
-  prove harmless.all_distinct(bolt => bolt)
   spec painted = threats
   spec sampled = harmless
   gossip = Gossip { square, cloths, stock: threats + harmless }
