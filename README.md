@@ -25,18 +25,30 @@ The brief left these open, so they were decided here. Each rival hides one bolt,
 
 These are **proved,** in site/src/rules:
 
-- She calls at the first avenue of your route that runs between two stalls of which either hides your cloth's color or motif. If there's none, she's silent. Which stalls an avenue runs between is only tested.
-- A stall that's noted as passed in silence has neither that color nor that motif.
-- A route starts at the queen, keeps to the avenues, and never comes to a junction twice.
-- An exit is accepted exactly when it has one of her cloths and reaches a gate of this square, you have an exit left, and you haven't made your stride. It leaves the earlier exits and the hidden bolts as they were.
-- The hidden bolts are exactly those on the public list.
-- There's one stride. The price is exactly halved if that stall has her finest print, and is otherwise unchanged.
+- **Her calls.** She calls at the first avenue of your route that runs between two stalls of which either hides your cloth's color or motif. If there's none, she's silent.
+- **Her cries.** Two stalls are named exactly when she cried. They're the two that you were between, and at least one of them hides that color or motif.
+- **The notes.** A stall gets a note of silence exactly when you passed between it and another before any cry, and then it has neither that color nor that motif. It gets a note of a cry exactly when she named it and that exit hadn't already cleared it, so a named stall that's to blame always gets one.
+- **The deal.** For every seed, each stall hides a different bolt, they're exactly those on the public list, and exactly one is the twin. Which bolts resemble which cloths depends on the square alone.
+- **One seed stands for all.** If two markets in a square have their lists' first three bolts at the same stalls, then the twin is at the same stall in both, and the same route with the matching cloth gets the same call.
+- **Routes.** A route starts at the queen, keeps to the avenues, and never comes to a junction twice. Any step that keeps to that is lawful.
+- **Exits.** An exit is accepted exactly when it has one of her cloths and reaches a gate of this square, you have an exit left, and you haven't made your stride. It leaves the earlier exits and the hidden bolts as they were.
+- **The stride.** There's one, to any stall of the square, and it leaves the exits and the bolts as they were. The price is exactly halved if that stall has her finest print, and is otherwise unchanged. Before the stride, the game isn't won and unveils no bolts.
+
+**Where the proofs stop.** They take the plan's word for which stalls an avenue runs between, and the squares' table for how many exits are allowed. They don't cover the deduction, the niece, the search that turns a tap into a route, or anything that the page draws or says. They're about calls that return, so they don't rule out a panic.
+
+These are **checked by the compiler.** No code outside rules/ can read a market's hidden bolts. Outside that folder, only play.stet may make an exit or a stride, replay a save or ask for the unveiled bolts, so a view can't try its luck in a copy of the game.
+
+These are **checked at run time.** A market's number has to be from 1 to 999999, whether it's typed, in a link or in a save. A saved game is played again through the rules, and any move that they refuse is left out.
 
 These are **only tested:**
 
-- **Every market can be solved within its exits, without luck.** In each square, a test plays the niece's advice against every placing of the bolts that any cloth resembles: 336 deals in the morning, 1,320 at noon and 1,716 at dusk. Each has to end with just one possible stall. That uses one seed's prints, and another test checks, on generated seeds, that the seed never changes which bolts resemble which cloths. The promise is from the start of a market, so wasted exits can still leave you guessing.
-- Exactly one stall has the twin, and the deduction behind the niece and the verdict never rules it out.
-- All that the page draws and says, its gestures, and saving. The page tests read back the notebook, the dye, the stalls' notes and the price. No test listens to the sound.
+- **Every market can be solved within its exits, without luck.** In each square, a test plays the niece's advice against every placing of the first seed's first three bolts: 336 deals in the morning, 1,320 at noon and 1,716 at dusk. Each has to end with just one possible stall. The proof above carries those solutions over to every seed. That the niece herself takes the same course for other seeds is tested on 40 whole games in each square. The promise is from the start of a market, so wasted exits can still leave you guessing.
+- **Which stalls an avenue runs between.** Every avenue of every square is checked against the blocks that are drawn on either side of it, against a list written by hand, and against the bunting on the page.
+- **The deduction** behind the niece and the verdict gives exactly the stalls that could have the twin. After generated exits, it's compared with a search of every deal.
+- **The notebook, the stalls' notes and the dye** are read back from the page for eleven exits across the three squares. The trail's end is also checked for every avenue on which she can cry, in each direction and each exit's lane.
+- **The page gives nothing else away.** In each square, two markets that sound alike but hide their bolts differently are played side by side. Until the stride has been walked, they have to show the same words, labels and number of elements, and the same classes and positions for the queen, you and each stall. That leaves out inline styles, the shapes' other attributes, the skyline and the list of harmless bolts. Another test checks that a bolt's place on the public list says nothing of its stall. Anyone who runs the code can still work the deal out from the seed.
+- **Links and saved games keep their meaning.** The page opens a fixed saved game in each square, from site/src/saves.json. Other tests pin every junction's number, and the deals of 502 seeds in each square.
+- The rest of what the page draws and says, its gestures, and saving. No test listens to the sound.
 
 ## Working on it
 
@@ -47,7 +59,7 @@ It's written in Stet, whose pages are experimental, and it has only been tried i
     stet prove          # proves the claims
     stet release        # writes the site to site/dist
 
-In site/src, rules/ has the game, with no vars or views. play.stet, walk.stet, ledger.stet and address.stet have the page's state, art/ has the drawings, ui/ has the controls, and lines.stet has the dialogue. Links and saved games rely on how a seed is dealt and how junctions are numbered, so changing either changes what they mean.
+In site/src, rules/ has the game, with no vars or views. play.stet, walk.stet, ledger.stet and address.stet have the page's state, art/ has the drawings, ui/ has the controls, and lines.stet has the dialogue. Links and saved games rely on how a seed is dealt and how junctions are numbered, so changing either changes what they mean, and fails the tests that pin them. proofs/found/ holds searches that `stet prove` saved.
 
 The page uses Stet's look, icons, dialog and toasts. It leaves these parts:
 
