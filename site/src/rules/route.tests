@@ -24,6 +24,14 @@ test "a turning that would wall you in isn't offered" {
   expect noon_route("WSW").led_to(corner(0, 0)) is none
 }
 
+// Junction 15 is Dede's top right corner. Coming up her east side would leave no way out, but going
+// round by her west side leaves the way to Salt Gate.
+test "a junction is reached by a longer way, if the shortest would wall you in" {
+  var route = Route(:dusk)
+  for junction in [8, 13, 24] { expect route.step(junction) }
+  expect route.led_to(15)?.stops == [0, 8, 13, 24, 27, 26, 17, 12, 11, 14, 15]
+}
+
 test "wherever you're led, there's still a way out" (square: Square, targets: List<u8>) {
   var route = Route(square)
   for target in targets {
