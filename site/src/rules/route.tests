@@ -42,5 +42,47 @@ test "wherever you're led, there's still a way out" (square: Square, targets: Li
   expect wander(square, targets).leads_out()
 }
 
+// Every way to carry on from these stops to a gate.
+fn ways_out(square: Square, stops: [Junction]) -> List<List<Junction>> {
+  end = stops[stops.size - 1]
+  if square.plan().gates.has(end) { return [stops] }
+  square.plan().neighbors[end]
+    .filter(next => not stops.has(next))
+    .flat_map(next => ways_out(square, stops + [next]))
+}
+
+fn expect_taps_to_match_the_ways_out(route: Route) {
+  ways = ways_out(route.square, route.stops)
+  for junction in 0..route.square.plan().junctions.size {
+    soonest = ways.filter_map(way => way.find(junction)).min()
+    led = route.led_to(junction)
+    expect led?.stops.size == soonest.map(place => place + 1)
+    expect route.next_steps().has(junction) == (soonest == route.stops.size)
+    if led is some(found) {
+      expect found.end() == junction
+      expect ways.any(way => way.starts_with(found.stops))
+    }
+  }
+}
+
+test "early in a route, a tap takes the shortest way that leads on to a gate, if there's any" {
+  set_time_limit(120s)
+  var routes: List<Route> = [Route(each(Square.morning, Square.noon, Square.dusk))]
+  for _ in 0..=6 {
+    for route in routes { expect_taps_to_match_the_ways_out(route) }
+    routes = routes.flat_map(route => route.next_steps().filter_map(next => route.led_to(next)))
+  }
+}
+
+test "later in a route, a tap does the same" (square: Square, turns: [u8; 24]) {
+  set_time_limit(120s)
+  var route = wander(square, turns)
+  expect_taps_to_match_the_ways_out(route)
+  while route.stops.size > 8 {
+    route.step_back()
+    expect_taps_to_match_the_ways_out(route)
+  }
+}
+
 expect Route.to_stall(:noon, 6) == noon_route("S")
 expect Route.to_stall(:noon, 1) == Route(:noon)
