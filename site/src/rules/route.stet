@@ -50,7 +50,26 @@ pub fn Route.led_to(self, junction: Junction) -> Route? {
     return route
   }
 
-  @shortest_extension(longer => longer.end() == junction and longer.finished() is not none)
+  var shortest: Route? = none
+  route.try_ways_to(junction, edit shortest)
+  shortest
+}
+
+// Whether a way out is left depends on the whole route, so no way can stand in for another that
+// comes to the same junction.
+fn Route.try_ways_to(edit self, junction: Junction, edit shortest: Route?) {
+  if shortest is some(found) and found.stops.size <= @stops.size { return }
+  if @end() == junction {
+    if @finished() is not none { shortest = copy self }
+    return
+  }
+
+  square = @square
+  for next in square.plan().neighbors[@end()] {
+    if not @step(next) { continue }
+    @try_ways_to(junction, edit shortest)
+    @step_back()
+  }
 }
 
 // The junctions that are one avenue on, and from which a gate can still be reached.
@@ -62,21 +81,20 @@ pub fn Route.next_steps(self) -> List<Junction> {
 }
 
 // The route, carried on to the nearest gate.
-pub fn Route.finished(self) -> Route? { @shortest_extension(longer => longer.leads_out()) }
+pub fn Route.finished(self) -> Route? { @shortest_way_to(@square.plan().gates.keys()) }
 
 // The shortest way from the queen to a corner of this stall's block.
 pub fn Route.to_stall(square: Square, stall: Stall) -> Route {
-  corners = square.plan().blocks[stall]
-  Route(square).shortest_extension(route => corners.has(route.end()))
+  Route(square).shortest_way_to(square.plan().blocks[stall])
     else panic("every stall can be reached")
 }
 
 // This is a breadth-first search, which tries each avenue into a junction but goes on from it once.
-fn Route.shortest_extension(self, is_wanted: fn(Route) -> Bool) -> Route? {
+fn Route.shortest_way_to(self, ends: [Junction]) -> Route? {
   var queue = Deque<Route>(), explored = Set<Junction>()
   queue.push_back(self)
   while queue.pop_front() is some(route) {
-    if is_wanted(route) { return route }
+    if ends.has(route.end()) { return route }
     if explored.has(route.end()) { continue }
     explored.add(route.end())
     for next in @square.plan().neighbors[route.end()] {
