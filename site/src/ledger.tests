@@ -1,6 +1,6 @@
 import test_tabs { BrowserTab, css, open_blank_tab, wait }
 import ./steps {
-  open_noon, past_fatou, rehearse, round_by_the_east, set_off, stalls_with, stride_to,
+  open_noon, past_fatou, rehearse, round_by_the_east, set_off, stalls_with, stride_to, traced,
 }
 
 with test_tabs
@@ -43,6 +43,33 @@ test "two tabs on one market share its exits" {
   wait(5s)
   expect one.is_visible("2 exits left") and other.is_visible("2 exits left")
   expect one.texts(css(".heard")) == other.texts(css(".heard"))
+}
+
+test "chalk in another tab leaves your route and your cloth alone" {
+  (one, other) = (open_noon(), open_noon())
+  for step in ["Pick up violet fans", "Pass between Bisi and Coco"] { one.click(step) }
+  other.click("Chalk out Ama")
+  expect stalls_with(one, ".chalk") == [0]
+  expect traced(one) == [(2, 0), (2, 1)]
+  expect one.attribute("Pick up violet fans", "aria-pressed") == "true"
+}
+
+test "a game stays on the screen when another tab pushes it out of the 200, and is saved again" {
+  tab = open_noon()
+  rehearse(tab, "violet fans", past_fatou)
+  tab.store(:local, "visits", "[{List.filled_by(200, i => finished_noon(i + 2)).join(",")}]")
+  expect tab.is_visible("3 exits left")
+  tab.click("Chalk out Ama")
+  tab.reload()
+  expect tab.is_visible("3 exits left")
+}
+
+test "the button of the square that you're in doesn't lead to another tab's market" {
+  (one, other) = (open_noon(), open_noon())
+  one.click("Pass between Bisi and Coco")
+  other.visit("/#noon-3")
+  one.click("Noon")
+  expect one.address() == "/#noon-1" and traced(one) == [(2, 0), (2, 1)]
 }
 
 test "the game goes on when nothing can be saved" {
