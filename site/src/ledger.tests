@@ -1,4 +1,4 @@
-import test_tabs { BrowserTab, css, open_blank_tab, wait }
+import test_tabs { BrowserTab, css, open_blank_tab, open_tab, wait }
 import ./steps {
   open_noon, past_fatou, rehearse, round_by_the_east, set_off, stalls_with, stride_to, traced,
 }
@@ -102,4 +102,66 @@ test "another market is the next that isn't finished, going round after the last
   tab = open_with([1, 2, 4, 999_999].map(finished_noon), "/#noon-999999")
   tab.click("Another noon market")
   expect tab.address() == "/#noon-3"
+}
+
+type Elsewhere = chalk | ask_niece | storm_off | finish_and_wash | open_another | forget_all
+type Doings = List<Elsewhere> where it.size <= 6
+
+const chosen: List<Text> = ["Pick up violet fans", "Suspect Dede"]
+
+// One tab has a cloth, a route and a suspect, while a second is busy with the same market.
+fn expect_only_progress_to_be_shared(doings: [Elsewhere]) {
+  (one, other) = (open_noon(), open_noon())
+  for step in ["Pass between Bisi and Coco", "I know who has the twin"] + chosen { one.click(step) }
+  var exits = 0, keeps_route = true, keeps_choices = true
+  for doing in doings {
+    match doing {
+      :chalk => other.click("Chalk out Ama")
+      :ask_niece => other.click("Ask your niece")
+      :storm_off => if exits < 4 {
+        rehearse(other, "scarlet suns", ["Leave by Kola Gate"])
+        exits += 1
+      }
+      :finish_and_wash => {
+        stride_to(other, "Fatou")
+        expect one.texts(css(".verdict")) == other.texts(css(".verdict"))
+        expect one.count(css(".figure.dye-scarlet")) == 1
+        other.click("Wash the square and replay")
+        (exits, keeps_route, keeps_choices) = (0, false, false)
+      }
+      :open_another => open_tab("/#noon-3").close()
+      :forget_all => one.store(:local, "visits", none)
+    }
+
+    if exits == 4 { keeps_route = false }
+    one.click("Noon")
+    expect one.address() == "/#noon-1" and one.count(css(".heard")) == exits
+    expect one.texts(css(".heard")) == other.texts(css(".heard"))
+    expect stalls_with(one, ".chalk") == stalls_with(other, ".chalk")
+    for choice in chosen {
+      expect one.is_visible(css("[aria-label='{choice}'][aria-pressed=true]")) == keeps_choices
+    }
+  }
+
+  if keeps_choices { one.click("Not yet") }
+  expect one.is_enabled("Step back") == keeps_route
+  if keeps_route { expect traced(one) == [(2, 0), (2, 1)] }
+}
+
+test "whatever another tab does, you keep what you've chosen for as long as it can be used" (
+  doings: Doings,
+) {
+  set_time_limit(180s)
+  expect_only_progress_to_be_shared(doings)
+}
+
+test "a route goes with the last exit, and a cloth and a suspect with the stride" {
+  set_time_limit(120s)
+  expect_only_progress_to_be_shared(
+    each(
+      List.filled(3, Elsewhere.storm_off),
+      List.filled(4, Elsewhere.storm_off),
+      List.filled(1, Elsewhere.finish_and_wash),
+    )
+  )
 }
