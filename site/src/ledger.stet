@@ -12,8 +12,8 @@ live visits = storage.slot("visits", List<Visit>(), on.outside_change: @outside_
 // This counts the times that another tab has saved something.
 pub var outside_changes = 0
 
-pub fn find(square: Square, seed: Seed) -> Visit {
-  @visits.value.last_where(it => it.is_to(square, seed)) else Visit { square, seed }
+pub fn find(square: Square, seed: Seed) -> Visit? {
+  @visits.value.last_where(it => it.is_to(square, seed))
 }
 
 pub fn latest_square() -> Square { @visits.value.last()?.square else :morning }
@@ -33,6 +33,6 @@ pub fn record(latest: Visit) {
 // The first market in this square that hasn't been played to its end, counting on from `first`.
 pub fn first_unfinished(square: Square, first: Seed) -> Seed {
   var seed: Seed = first
-  while find(square, seed).accused is not none { seed = market.next_seed(seed) }
+  while find(square, seed)?.accused is not none { seed = market.next_seed(seed) }
   seed
 }

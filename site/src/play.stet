@@ -45,34 +45,46 @@ pub live unveiled = if @is_unveiled { @current.unveiled() } else { none }
 pub live exits = @current.exits[..@current.exits.size - (if @is_storming { 1 } else { 0 })].list()
 
 pub fn enter(square: Square, seed: Seed) {
-  resume(ledger.find(square, seed))
-  save()
+  resume(ledger.find(square, seed) else Visit { square, seed })
 }
 
-pub fn start_over() {
-  resume(Visit { square: @square, seed: @seed })
-  save()
-}
+pub fn start_over() { resume(Visit { square: @square, seed: @seed }) }
 
 fn resume(saved: Visit) {
   walk.return_to_queen()
   @current = saved.replayed()
-  @held = @gossip.finest()
   @chalked = Set.of(saved.chalked)
+  clear_choices()
+  save()
+}
+
+fn clear_choices() {
+  @held = @gossip.finest()
   @spotlight = none
   stop_choosing()
   clear_route()
 }
 
-fn progress() -> Visit { Visit { ..Visit.of(@current), chalked: @chalked.keys() } }
-fn save() { ledger.record(progress()) }
+fn save() {
+  ledger.record(Visit { ..Visit.of(@current), chalked: @chalked.keys() })
+}
 
+// Tabs share a market's exits, stride and chalk. Each keeps its own cloth, route and suspect, for
+// as long as those can be used.
 task follow_other_tabs {
   run while ledger.outside_changes > 0
   restart on ledger.outside_changes
 
-  saved = ledger.find(@square, @seed)
-  if saved != progress() { resume(saved) }
+  saved = ledger.find(@square, @seed) else return
+  @chalked = Set.of(saved.chalked)
+  played = saved.replayed()
+  if played == @current { return }
+
+  walk.return_to_queen()
+  @current = played
+  @spotlight = none
+  @whisper = none
+  if @current.is_over() { clear_choices() } else if @current.exits_left() == 0 { clear_route() }
 }
 
 pub fn pick_up(cloth: Print) {
@@ -159,8 +171,6 @@ pub fn stride() {
   stall = @suspect else return
   @current.stride_to(stall)
   save()
-  @held = @gossip.finest()
-  @spotlight = none
-  stop_choosing()
+  clear_choices()
   walk.perform(Trail.to_counter(@square, stall))
 }

@@ -15,7 +15,7 @@ pub view Masthead() {
       for square in Square.all {
         <button
           aria-pressed={square == play.square}
-          on.click={address.go_to(square, ledger.latest_seed(square))}
+          on.click={if square != play.square { address.go_to(square, ledger.latest_seed(square)) }}
         >
           {square.label}
         </button>
