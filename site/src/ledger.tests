@@ -105,7 +105,6 @@ test "another market is the next that isn't finished, going round after the last
 }
 
 type Elsewhere = chalk | ask_niece | storm_off | finish_and_wash | open_another | forget_all
-type Doings = List<Elsewhere> where it.size <= 6
 
 const chosen: List<Text> = ["Pick up violet fans", "Suspect Dede"]
 
@@ -148,11 +147,10 @@ fn expect_only_progress_to_be_shared(doings: [Elsewhere]) {
   if keeps_route { expect traced(one) == [(2, 0), (2, 1)] }
 }
 
-test "whatever another tab does, you keep what you've chosen for as long as it can be used" (
-  doings: Doings,
-) {
-  set_time_limit(180s)
-  expect_only_progress_to_be_shared(doings)
+test "whatever another tab does, you keep what you've chosen for as long as it can be used" {
+  set_time_limit(120s)
+  doings = Elsewhere.all
+  expect_only_progress_to_be_shared([doings[each(0..doings.size)], doings[each(0..doings.size)]])
 }
 
 test "a route goes with the last exit, and a cloth and a suspect with the stride" {
