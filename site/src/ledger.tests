@@ -29,6 +29,13 @@ test "a market is reached by its number, and Back returns to the game that was l
   expect tab.is_visible("3 exits left") and tab.value("Market number") == "1"
 }
 
+test "a number that was typed but not entered doesn't follow you to another square" {
+  tab = open_noon()
+  tab.type("Market number", "77")
+  tab.click("Dusk")
+  expect tab.address() == "/#dusk-1" and tab.value("Market number") == "1"
+}
+
 test "a bad link and a damaged save lead to the first market" {
   tab = open_blank_tab()
   tab.store(:local, "visits", "[oops")
