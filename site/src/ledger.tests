@@ -36,6 +36,21 @@ test "a number that was typed but not entered doesn't follow you to another squa
   expect tab.address() == "/#dusk-1" and tab.value("Market number") == "1"
 }
 
+test "however you come to a market, the masthead names its square and its number" {
+  tab = open_noon()
+  for address in ["/#noon-2", "/#dusk-2", "/#morning-3", "/#morning-2"] { tab.visit(address) }
+  for (way, square, seed) in [
+    ("Noon", "Noon", "2"), ("Dusk", "Dusk", "2"), ("Back", "Noon", "2"), ("Back", "Morning", "2"),
+    ("Back", "Morning", "3"), ("Dusk", "Dusk", "2"),
+  ] {
+    tab.type("Market number", "77")
+    if way == "Back" { tab.back() } else { tab.click(way) }
+    expect tab.address() == "/#{square.lower_ascii()}-{seed}"
+    expect tab.texts(css("nav [aria-pressed=true]")) == [square]
+    expect tab.value("Market number") == seed
+  }
+}
+
 test "a bad link and a damaged save lead to the first market" {
   tab = open_blank_tab()
   tab.store(:local, "visits", "[oops")
