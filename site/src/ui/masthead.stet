@@ -21,7 +21,7 @@ pub view Masthead() {
         </button>
       }
     </nav>
-    <MarketNumber key={play.seed}/>
+    <MarketNumber key={(play.square, play.seed)}/>
     <div class="tools"><SoundSwitch/><Help/></div>
   </header>
 }
