@@ -1,4 +1,4 @@
-import test_tabs { css, open_tab, wait }
+import test_tabs { BrowserTab, css, open_tab, wait }
 import ../steps { rehearse }
 
 with test_tabs
@@ -10,4 +10,32 @@ test "in a narrow window, a long protest leaves the dot above Dede in sight" {
   wait(1s)
   expect tab.has_text(css(".hers"), "Bring me water!")
   expect not tab.bounding_box(css(".hers")).overlaps(tab.bounding_box("Head for corner 15"))
+}
+
+// The picture is smallest just past each width at which the layout changes.
+fn expect_nothing_covered(tab: BrowserTab) {
+  wait(1s)
+  for width in [320, 601, 901, 1280] {
+    tab.resize(width, 600)
+    bubble = tab.bounding_box(css(".bubble"))
+    expect tab.bounding_boxes(css("button, input")).count(box => box.overlaps(bubble)) == 0
+    expect 0.0 <= bubble.x and bubble.x + bubble.width <= F64(width)
+  }
+}
+
+// Nine markets in a row have all of her greetings and protests between them.
+test "whatever she says, in any window, her words are in sight and cover no control" {
+  set_time_limit(120s)
+  tab = open_tab("/#dusk-{each(1..=9)}")
+  tab.set_frame_rate(4)
+  expect_nothing_covered(tab)
+
+  // This route passes every stall.
+  for junction in [7, 2, 3, 4, 18, 23, 22, 25, 24, 13, 12, 17, 26, 27, 43] {
+    tab.click(css("#junction-{junction}"))
+  }
+
+  for step in ["An outrage! Storm off", "Hurry"] { tab.click(step) }
+  expect tab.count(css(".hers strong")) == 1
+  expect_nothing_covered(tab)
 }
