@@ -1,11 +1,12 @@
+/* The words are drawn over the sky, and push the square down if they need more room than that. */
+.speech { --sky: 20cqw; display: grid; place-items: start; min-height: var(--sky); margin-bottom: calc(-1 * var(--sky)); }
+
 .bubble {
-  position: absolute;
+  position: relative;
   z-index: 1;
-  top: 2.2cqw;
-  left: 65cqw;
   display: grid;
   max-width: 33cqw;
-  margin: 0;
+  margin: 2.2cqw 0 0 65cqw;
   padding: 0.45em 0.8em 0.55em;
   border: 1.5px solid var(--ink);
   border-radius: 1.1em 0.8em 1.2em 0.6em;
@@ -29,7 +30,7 @@
   rotate: 45deg;
 }
 
-.yours { top: 5cqw; right: 64cqw; left: auto; transform-origin: right bottom; font-weight: 700; }
+.yours { margin: 5cqw 64cqw 0 auto; transform-origin: right bottom; font-weight: 700; }
 .yours::after { right: 1.2em; bottom: calc(-0.4em - 1px); left: auto; rotate: -45deg; }
 .aside { border-color: var(--rule); font-style: italic; }
 cite { color: var(--faded-ink); font-size: 0.72em; font-style: normal; font-weight: 400; letter-spacing: 0.08em; text-transform: uppercase; }
@@ -43,8 +44,8 @@ strong { color: var(--clay); font-size: 1.8em; font-style: italic; line-height: 
 
 /* A phone's picture is too small to write on, so the words go above it. */
 @media (max-width: 600px) {
-  .speech { display: grid; align-items: end; min-height: 4.2rem; padding: 0.2rem 0.9rem 0; }
-  .bubble { position: relative; inset: auto; display: block; max-width: none; transform-origin: bottom; }
+  .speech { --sky: 0px; place-items: end stretch; min-height: 4.2rem; padding: 0.2rem 0.9rem 0; }
+  .bubble { display: block; max-width: none; margin: 0; transform-origin: bottom; }
   .hers::after { bottom: calc(-0.4em - 1px); left: 55%; rotate: -45deg; }
   .yours::after, cite { display: none; }
   strong { margin-right: 0.3em; font-size: 1.2em; line-height: 1; }
