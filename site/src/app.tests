@@ -109,6 +109,15 @@ test "on a phone, the walk and the verdict are both in sight" {
   expect not heading.overlaps(tab.bounding_box(css(".stage"))) and 0.0 < heading.y < 670.0
 }
 
+test "in a narrow window, Shift+Tab brings a cloth out from under the square" {
+  tab = open_noon()
+  tab.resize(390, 700)
+  rehearse(tab, "violet fans", past_fatou)
+  tab.focus(css(".notebook button"))
+  for _ in 0..3 { tab.press("shift+tab") }
+  expect not tab.bounding_box(css(".cloth:focus")).overlaps(tab.bounding_box(css(".stage")))
+}
+
 test "random play never breaks the page" {
   set_time_limit(240s)
   tab = open_noon()
