@@ -118,6 +118,24 @@ test "in a narrow window, Shift+Tab brings a cloth out from under the square" {
   expect not tab.bounding_box(css(".cloth:focus")).overlaps(tab.bounding_box(css(".stage")))
 }
 
+test "every control in the panel is in sight when Tab reaches it, from either direction" {
+  set_time_limit(120s)
+  (width, height) = each((320, 570), (390, 700), (500, 840), (1280, 500))
+  tab = open_noon()
+  tab.resize(width, height)
+  for _ in 0..3 { rehearse(tab, "violet fans", ["Leave by Kola Gate"]) }
+  tab.click("Leave by Kola Gate")
+  tab.focus(css(".notebook li:last-child button"))
+  for key in ["shift+tab", "tab"] {
+    for _ in 1..tab.count(css(".panel button:enabled")) {
+      tab.press(key)
+      box = tab.bounding_box(css(".panel :focus"))
+      expect not box.overlaps(tab.bounding_box(css(".stage")))
+      expect 0.0 < box.y + box.height / 2.0 < F64(height)
+    }
+  }
+}
+
 test "random play never breaks the page" {
   set_time_limit(240s)
   tab = open_noon()
