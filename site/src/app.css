@@ -22,4 +22,7 @@ main { display: grid; grid-template-columns: minmax(0, 1fr) var(--panel); gap: 1
 /* On a phone the square stays in sight while the controls scroll beneath it. */
 @media (max-width: 600px) and (max-aspect-ratio: 3 / 5) {
   .stage { position: sticky; z-index: 1; background: var(--paper); }
+
+  /* A control that gets the focus is scrolled clear of the picture and the words above it. */
+  .panel :global(*) { scroll-margin-top: calc(100vw * 950 / 1100 + 6rem); }
 }
