@@ -50,6 +50,16 @@ test "a click on a gate holds, though the pointer slips toward the corner beside
   expect tab.is_enabled("An outrage! Storm off")
 }
 
+test "on a phone, a tap on a gate holds, though the finger slips by three pixels" {
+  tab = open_noon()
+  tab.resize(390, 800)
+  (left, top) = pixel(tab, 1, 3)
+  tab.finger_down(css(".scene"), left, top + 14.0)
+  tab.finger_move(css(".scene"), left, top + 11.0)
+  tab.finger_up()
+  expect tab.is_enabled("An outrage! Storm off")
+}
+
 test "a finger's drag that's interrupted keeps what it had traced" {
   tab = open_noon()
   tab.resize(390, 800)
