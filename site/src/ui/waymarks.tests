@@ -60,6 +60,34 @@ test "on a phone, a tap on a gate holds, though the finger slips by three pixels
   expect tab.is_enabled("An outrage! Storm off")
 }
 
+// No two dots in any square are closer than Drum Gate and its corner.
+test "wherever a tap lands between two dots, a slip either way keeps the route that it gave" {
+  set_time_limit(120s)
+  tab = open_noon()
+  tab.resize(each(320, 390), 800)
+  slip = each(-5.0, 5.0)
+  (left, top) = pixel(tab, 1, 3)
+  for below in [2.0, 6.0, 10.0, 14.0, 18.0] {
+    tab.finger_down(css(".scene"), left, top + below)
+    pressed = traced(tab)
+    tab.finger_move(css(".scene"), left, top + below + slip)
+    tab.finger_up()
+    expect pressed.has((1, 3)) and traced(tab) == pressed
+  }
+}
+
+test "the shortest drag on a small phone still counts, there and back" {
+  tab = open_noon()
+  tab.resize(320, 800)
+  (left, top) = pixel(tab, 1, 3)
+  tab.finger_down(css(".scene"), left, top)
+  tab.finger_move(css(".scene"), left, top + 20.0)
+  expect tab.is_enabled("An outrage! Storm off")
+  tab.finger_move(css(".scene"), left, top)
+  tab.finger_up()
+  expect traced(tab).last() == some((1, 3))
+}
+
 test "a finger's drag that's interrupted keeps what it had traced" {
   tab = open_noon()
   tab.resize(390, 800)
