@@ -9,23 +9,28 @@ import ../rules/vector { Vector }
 // How close a drag has to come to a junction, in the picture's units.
 const reach = 46.0
 
+// A press that moves by fewer pixels than this is still a tap.
+const slip = 8.0
+
 pub view Waymarks() {
-  var is_pressed = false
+  var pressed_at: Vector? = none
 
   // A drag ends with a click on the junction that it began at, which mustn't cut the route back.
-  var ignores_click = false
+  var is_drag = false
   live next_steps = play.path.next_steps()
 
-  fn press(junction: Junction) {
+  fn press(junction: Junction, pointer: PointerEvent) {
     play.head_for(junction)
-    @is_pressed = true
-    @ignores_click = false
+    @pressed_at = Vector(pointer.client_x, pointer.client_y)
+    @is_drag = false
   }
 
-  fn drag_over(point: Vector) {
-    junction = junction_near(point) else return
-    if junction != play.path.end() { @ignores_click = true }
-    play.drag_to(junction)
+  fn drag(pointer: PointerEvent) {
+    start = @pressed_at else return
+    if start.distance_to(Vector(pointer.client_x, pointer.client_y)) >= slip { @is_drag = true }
+    if not @is_drag { return }
+    point = Vector(pointer.x, pointer.y) * (shapes.width / pointer.width)
+    if junction_near(point) is some(junction) { play.drag_to(junction) }
   }
 
   <Sheet>
@@ -36,13 +41,9 @@ pub view Waymarks() {
     class="waymarks dye-{play.held.dye.name}"
     role="group"
     aria-label="Your route"
-    on.pointermove={
-      if @is_pressed {
-        drag_over(Vector(event.x, event.y) * (shapes.width / event.width))
-      }
-    }
-    on.pointerup={@is_pressed = false}
-    on.pointercancel={@is_pressed = false}
+    on.pointermove={drag(event)}
+    on.pointerup={@pressed_at = none}
+    on.pointercancel={@pressed_at = none}
   >
     for junction, point in play.square.plan().junctions key junction {
       is_next = @next_steps.has(junction)
@@ -55,12 +56,12 @@ pub view Waymarks() {
         style.top="{100.0 * point.y / shapes.height}%"
         tabindex={if is_next { 0 } else { -1 }}
         aria-label={label(junction, is_next)}
-        on.pointerdown={if event.button == 0 { press(junction) }}
+        on.pointerdown={if event.button == 0 { press(junction, event) }}
         on.pointermove={}
         on.click={
           if event.click_count == 0 {
             step_by_keyboard(junction)
-          } else if not @ignores_click {
+          } else if not @is_drag {
             play.head_for(junction)
           }
         }
