@@ -1,5 +1,5 @@
 import test_tabs { css, wait }
-import ./steps { open_noon, round_by_the_east, set_off }
+import ./steps { open_noon, past_fatou, round_by_the_east, set_off }
 
 with test_tabs
 
@@ -37,4 +37,14 @@ test "with reduced motion, the result comes at once" {
   tab.set_reduced_motion(true)
   set_off(tab, "violet fans", round_by_the_east)
   expect tab.count(css(".heard")) == 1
+}
+
+test "with reduced motion, a cry isn't cut short by the one before it" {
+  tab = open_noon()
+  tab.set_reduced_motion(true)
+  set_off(tab, "violet fans", past_fatou)
+  wait(2s)
+  for step in past_fatou + ["An outrage! Storm off"] { tab.click(step) }
+  wait(1s)
+  expect tab.count(css(".crying")) == 1
 }
