@@ -48,3 +48,16 @@ test "with reduced motion, a cry isn't cut short by the one before it" {
   wait(1s)
   expect tab.count(css(".crying")) == 1
 }
+
+test "each cry lasts as long, however its walk ended and however soon it follows another" {
+  set_time_limit(120s)
+  is_reduced = each(false, true)
+  tab = open_noon()
+  tab.set_reduced_motion(is_reduced)
+  for pause in [500ms, 2s, 3s, 2s] {
+    for step in past_fatou + ["An outrage! Storm off"] { tab.click(step) }
+    if not is_reduced { tab.click("Hurry") }
+    wait(pause)
+    expect (tab.count(css(".crying")) == 1) == (pause < 2400ms)
+  }
+}
