@@ -132,6 +132,7 @@ pub fn storm_off() {
 
 task come_back {
   run while walk.beat == :halted and not @current.is_over()
+  restart on walk.course
 
   await sleep(2400ms)
   walk.return_to_queen()

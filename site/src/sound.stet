@@ -43,6 +43,7 @@ task play_footsteps {
 
 task play_outcome {
   run while walk.beat == :halted
+  restart on walk.course
 
   if play.current.is_won() {
     strike([0, 4, 7, 9, 12, 9, 12, 16, 19, 24], 0.14)

@@ -5,6 +5,7 @@ const paces_a_second = 38.0
 
 pub type Beat = waiting | protesting | walking | halted
 
+// With reduced motion, one halt can follow another, and only the course shows that it's a new one.
 pub var beat = Beat.waiting
 pub var course: Trail? = none
 pub var paces = 0.0
