@@ -5,5 +5,7 @@ limits site
   may connect to self
   // A view could otherwise learn where the bolts are, by playing on in a copy of the game.
   only site/src/play, site/src/rules/ may use site/src/rules/game.Game.storm_off, site/src/rules/game.Game.stride_to, site/src/rules/game.Game.unveiled, site/src/rules/visit.Visit.replayed
+  // These may give other numbers in a later Stet, which would change what links and saves mean.
+  only site/src/art/skyline may use random.Rng.between, random.Rng.chance
 
 ui site/

@@ -72,7 +72,7 @@ pub fn Market.new(square: Square, seed: Seed) -> Market {
   gossip = choose_prints(square, edit rng)
   var bolts = copy gossip.stock
   rng.shuffle(edit bolts)
-  Market { gossip, seed, bolts, price: 2000 * rng.between(30, 70) }
+  Market { gossip, seed, bolts, price: 2000 * (30 + rng.below(41)) }
 }
 
 // A print whose color and motif are only numbered. The seed decides what the numbers stand for, so
@@ -114,7 +114,7 @@ type Palette { dyes: List<Dye>, motifs: List<Motif>, is_swapped: Bool }
   claim @motifs.size == 7 and @motifs.all_distinct(motif => motif)
 
 fn Palette.new(edit rng: Rng) -> Palette {
-  is_swapped = rng.chance(0.5)
+  is_swapped = rng.float() < 0.5
   var dyes: List<Dye> = Dye.all, motifs: List<Motif> = Motif.all
   rng.shuffle(edit dyes)
   rng.shuffle(edit motifs)
