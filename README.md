@@ -17,7 +17,7 @@ If you're stuck, ask your niece. She knows only what you do. She replaces your c
 | Noon | 12 | 5 | 2 | 4 | 4 |
 | Dusk | 13 | 4 | 2 | 5 | 5 |
 
-A market's number is its seed, and its address, such as `#noon-12`, gives a friend the same one. The browser remembers your last 200 markets. Sound is off until you turn it on.
+A market's number is its seed, and its address, such as `#noon-12`, gives a friend the same one. The browser remembers the exits, stride and chalk of the last 200 markets that you opened, and its tabs share those. The cloth in your hand and a route that you haven't walked belong to one tab, and go when you reload or leave the market. Sound is off until you turn it on.
 
 The brief left these open, so they were decided here. Each rival hides one bolt, and everyone knows the list of them. A route can't meet itself. The outer avenues have a stall on only one side, so she never calls there. A lucky guess halves the price too, though the verdict says that it was luck.
 
@@ -34,7 +34,7 @@ These are **proved,** in site/src/rules:
 - **Exits.** An exit is accepted exactly when it has one of her cloths and reaches a gate of this square, you have an exit left, and you haven't made your stride. It leaves the earlier exits and the hidden bolts as they were.
 - **The stride.** There's one, to any stall of the square, and it leaves the exits and the bolts as they were. The price is exactly halved if that stall has her finest print, and is otherwise unchanged. Before the stride, the game isn't won and unveils no bolts.
 
-**Where the proofs stop.** They take the plan's word for which stalls an avenue runs between, and the squares' table for how many exits are allowed. They don't cover the deduction, the niece, the search that turns a tap into a route, or anything that the page draws or says. They're about calls that return, so they don't rule out a panic.
+**Where the proofs stop.** They take the plan's word for where the avenues and gates are and which stalls an avenue runs between, and the squares' table for how many exits are allowed. They don't cover the test of whether a route has reached a gate, the deduction, the niece, the search that turns a tap into a route, which moves a save keeps, or anything that the page draws or says. They're about calls that return, so they don't rule out a panic.
 
 These are **checked by the compiler.** No code outside rules/ can read a market's hidden bolts. Outside that folder, only play.stet may make an exit or a stride, replay a save or ask for the unveiled bolts, so a view can't try its luck in a copy of the game.
 
@@ -42,12 +42,15 @@ These are **checked at run time.** A market's number has to be from 1 to 999999,
 
 These are **only tested:**
 
-- **Every market can be solved within its exits, without luck.** In each square, a test plays the niece's advice against every placing of the first seed's first three bolts: 336 deals in the morning, 1,320 at noon and 1,716 at dusk. Each has to end with just one possible stall. The proof above carries those solutions over to every seed. That the niece herself takes the same course for other seeds is tested on 40 whole games in each square. The promise is from the start of a market, so wasted exits can still leave you guessing.
+- **Every market can be solved within its exits, without luck.** In each square, a test plays the niece's advice against every placing of the first seed's first three bolts: 336 deals in the morning, 1,320 at noon and 1,716 at dusk. Each has to end with just one possible stall. The proof above carries those solutions over to every seed. That the niece herself takes the same course for other seeds is tested on 40 whole games in each square. The promise is from the start of a market, so exits of your own can still leave you guessing, even with her help. At noon, one can be enough.
 - **Which stalls an avenue runs between.** Every avenue of every square is checked against the blocks that are drawn on either side of it, against a list written by hand, and against the bunting on the page.
 - **The deduction** behind the niece and the verdict gives exactly the stalls that could have the twin. After generated exits, it's compared with a search of every deal.
+- **A tap on a dot** is accepted exactly when some way to a gate passes it, and takes the shortest. That's compared with a list of all the ways out, from every route of up to six avenues and from generated longer ones.
+- **Another tab leaves your cloth, route and suspect alone,** while they can be used. A second tab does each pair of six things, and the first is checked after each.
+- **Controls aren't hidden.** Her greetings and protests cover none, at four widths. The panel's controls are in sight when Tab reaches them, in four windows.
 - **The notebook, the stalls' notes and the dye** are read back from the page for eleven exits across the three squares. The trail's end is also checked for every avenue on which she can cry, in each direction and each exit's lane.
 - **The page gives nothing else away.** In each square, two markets that sound alike but hide their bolts differently are played side by side. Until the stride has been walked, they have to show the same words, labels and number of elements, and the same classes and positions for the queen, you and each stall. That leaves out inline styles, the shapes' other attributes, the skyline and the list of harmless bolts. Another test checks that a bolt's place on the public list says nothing of its stall. Anyone who runs the code can still work the deal out from the seed.
-- **Links and saved games keep their meaning.** The page opens a fixed saved game in each square, from site/src/saves.json. Other tests pin every junction's number, and the deals of 502 seeds in each square.
+- **Links and saved games keep their meaning.** The page opens a fixed saved game in each square, from site/src/saves.json. Other tests pin every junction's number, and the deals of 502 seeds in each square. The deal uses only random calls that Stet keeps the same between releases.
 - The rest of what the page draws and says, its gestures, and saving. No test listens to the sound.
 
 ## Working on it
