@@ -6,7 +6,7 @@ A game of deduction in a watercolor cloth market. You want Nana Victoire's fines
 
 1. **Pick up a cloth.** The panel lists every bolt that the rivals hide, and which of them share your cloth's color or motif.
 2. **Trace a route to a gate,** by tapping the dots, dragging along them, or using Tab and Enter. A far dot is reached by the shortest way, and an earlier one cuts the route back.
-3. **Storm off.** Your dye stops where she cried out, and each stall that you passed between gets a note of her silence or her cry. Tap a stall to chalk it out.
+3. **Storm off.** Your dye stops where she cried out, and each stall that you passed between gets a note of her silence or her cry. The notebook tells her silences first, and then her cry. Tap a stall to chalk it out.
 4. **Stride to a stall.** You get one try, and it doesn't use an exit.
 
 If you're stuck, ask your niece. She knows only what you do. She replaces your chalk with what really follows, and draws an exit to try.
@@ -14,10 +14,12 @@ If you're stuck, ask your niece. She knows only what you do. She replaces your c
 | Square | Stalls | Her cloths | Bolts like the twin | Exits allowed | Most that the niece needs |
 |-|-|-|-|-|-|
 | Morning | 8 | 3 | 1 | 3 | 2 |
-| Noon | 12 | 5 | 2 | 4 | 4 |
+| Noon | 12 | 5 | 2 | 5 | 4 |
 | Dusk | 13 | 4 | 2 | 5 | 5 |
 
-A market's number is its seed, and its address, such as `#noon-12`, gives a friend the same one. The browser remembers the exits, stride and chalk of the last 200 markets that you opened, and its tabs share those. The cloth in your hand and a route that you haven't walked belong to one tab, and go when you reload or leave the market. Sound is off until you turn it on.
+A market's number is its seed, and its address, such as `#noon-12`, gives a friend the same one. A link that names no market says so, and leads to the one that you last opened.
+
+The browser remembers the exits, stride and chalk of the last 200 markets that you opened, and its tabs share those. The cloth in your hand and a route that you haven't walked belong to one tab, and go when you reload or leave the market. Sound is off until you turn it on.
 
 The brief left these open, so they were decided here. Each rival hides one bolt, and everyone knows the list of them. A route can't meet itself. The outer avenues have a stall on only one side, so she never calls there. A lucky guess halves the price too, though the verdict says that it was luck.
 
@@ -42,7 +44,7 @@ These are **checked at run time.** A market's number has to be from 1 to 999999,
 
 These are **only tested:**
 
-- **Every market can be solved within its exits, without luck.** In each square, a test plays the niece's advice against every placing of the first seed's first three bolts: 336 deals in the morning, 1,320 at noon and 1,716 at dusk. Each has to end with just one possible stall. The proof above carries those solutions over to every seed. That the niece herself takes the same course for other seeds is tested on 40 whole games in each square. The promise is from the start of a market, so exits of your own can still leave you guessing, even with her help. At noon, one can be enough.
+- **Every market can be solved within its exits, without luck.** In each square, a test plays the niece's advice against every placing of the first seed's first three bolts: 336 deals in the morning, 1,320 at noon and 1,716 at dusk. Each has to end with just one possible stall. The proof above carries those solutions over to every seed. That the niece herself takes the same course for other seeds is tested on 40 whole games in each square. The promise is from the start of a market, so exits of your own can still leave you guessing, even with her help.
 - **Which stalls an avenue runs between.** Every avenue of every square is checked against the blocks that are drawn on either side of it, against a list written by hand, and against the bunting on the page.
 - **The deduction** behind the niece and the verdict gives exactly the stalls that could have the twin. After generated exits, it's compared with a search of every deal.
 - **A tap on a dot** is accepted exactly when some way to a gate passes it, and takes the shortest. That's compared with a list of all the ways out, from every route of up to six avenues and from generated longer ones.
