@@ -12,7 +12,7 @@ test "a reload in the middle of a walk keeps the exit spent, and keeps the chalk
   tab.visit("/")
   expect tab.address() == "/#noon-1"
   expect tab.texts(css(".heard")) == ["Cried between Bisi and Fatou. Silent at Bisi, Coco."]
-  expect tab.is_visible("3 exits left") and stalls_with(tab, ".chalk") == [8]
+  expect tab.is_visible("4 exits left") and stalls_with(tab, ".chalk") == [8]
 }
 
 test "a market is reached by its number, and Back returns to the game that was left" {
@@ -24,9 +24,9 @@ test "a market is reached by its number, and Back returns to the game that was l
     expect tab.address() == expected
   }
 
-  expect tab.is_visible("4 exits left")
+  expect tab.is_visible("5 exits left")
   tab.back()
-  expect tab.is_visible("3 exits left") and tab.value("Market number") == "1"
+  expect tab.is_visible("4 exits left") and tab.value("Market number") == "1"
 }
 
 test "a number that was typed but not entered doesn't follow you to another square" {
@@ -63,7 +63,7 @@ test "two tabs on one market share its exits" {
   set_off(one, "violet fans", round_by_the_east)
   set_off(other, "scarlet suns", past_fatou)
   wait(5s)
-  expect one.is_visible("2 exits left") and other.is_visible("2 exits left")
+  expect one.is_visible("3 exits left") and other.is_visible("3 exits left")
   expect one.texts(css(".heard")) == other.texts(css(".heard"))
 }
 
@@ -80,10 +80,10 @@ test "a game stays on the screen when another tab pushes it out of the 200, and 
   tab = open_noon()
   rehearse(tab, "violet fans", past_fatou)
   tab.store(:local, "visits", "[{List.filled_by(200, i => finished_noon(i + 2)).join(",")}]")
-  expect tab.is_visible("3 exits left")
+  expect tab.is_visible("4 exits left")
   tab.click("Chalk out Ama")
   tab.reload()
-  expect tab.is_visible("3 exits left")
+  expect tab.is_visible("4 exits left")
 }
 
 test "the button of the square that you're in doesn't lead to another tab's market" {
@@ -139,7 +139,7 @@ fn expect_only_progress_to_be_shared(doings: [Elsewhere]) {
     match doing {
       :chalk => other.click("Chalk out Ama")
       :ask_niece => other.click("Ask your niece")
-      :storm_off => if exits < 4 {
+      :storm_off => if exits < 5 {
         rehearse(other, "scarlet suns", ["Leave by Kola Gate"])
         exits += 1
       }
@@ -154,7 +154,7 @@ fn expect_only_progress_to_be_shared(doings: [Elsewhere]) {
       :forget_all => one.store(:local, "visits", none)
     }
 
-    if exits == 4 { keeps_route = false }
+    if exits == 5 { keeps_route = false }
     one.click("Noon")
     expect one.address() == "/#noon-1" and one.count(css(".heard")) == exits
     expect one.texts(css(".heard")) == other.texts(css(".heard"))
@@ -179,8 +179,8 @@ test "a route goes with the last exit, and a cloth and a suspect with the stride
   set_time_limit(120s)
   expect_only_progress_to_be_shared(
     each(
-      List.filled(3, Elsewhere.storm_off),
       List.filled(4, Elsewhere.storm_off),
+      List.filled(5, Elsewhere.storm_off),
       List.filled(1, Elsewhere.finish_and_wash),
     )
   )

@@ -1,8 +1,10 @@
 // saves.json has games as they were first saved, and here is what they meant, worked out by hand.
 // If one of these fails, people's links and saved games have changed their meaning, so mend the
 // code and not the text.
-import test_tabs { css }
-import ./steps { open_saved, stalls_with, stride_to, unveiled_bolts }
+import test_tabs { BrowserTab, css }
+import ./steps {
+  open_saved, open_with_save, past_fatou, rehearse, stalls_with, stride_to, unveiled_bolts,
+}
 
 with test_tabs
 
@@ -55,4 +57,30 @@ test "a dusk that was saved last, and as lost, opens by itself and is still lost
     "indigo cowries", "indigo keys", "gold ripples", "gold fish", "violet fish", "gold swallows",
     "pink keys", "gold suns",
   ]
+}
+
+// Noon once allowed only four exits. `ending` is the rest of the saved entry.
+fn open_four_exits(ending: Str) -> BrowserTab {
+  move = `{"cloth":{"dye":"violet","motif":"fans"},"steps":[5,3,4,20]}`
+  moves = List.filled(4, move).join(",")
+  open_with_save(`[{"square":"noon","seed":1,"moves":[` + "{moves}],{ending}}]", "/#noon-1")
+}
+
+test "a noon that was saved with four exits and no stride has a fifth" {
+  tab = open_four_exits(`"chalked":[]`)
+  expect tab.is_visible("1 exit left")
+  rehearse(tab, "gold cowries", past_fatou)
+  tab.reload()
+  expect tab.texts(css(".heard"))[4] == "Let you go. Silent at Ama, Bisi, Coco, Efua, Fatou."
+  expect tab.is_visible("0 exits left")
+}
+
+test "a noon that was saved with four exits and a stride keeps its verdict, and has no fifth" {
+  (stall, verdict, price) = each(
+    (5, "She salutes you as an equal", "86,000 43,000 francs"),
+    (1, "She keeps her crown", "86,000 francs"),
+  )
+  tab = open_four_exits(`"chalked":[],"accused":` + "{stall}")
+  expect tab.texts(css(".verdict h2, .price")) == [verdict, price] and tab.count(css(".heard")) == 4
+  expect tab.count(css(".waymark, #storm-off")) == 0
 }

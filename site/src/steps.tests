@@ -10,9 +10,11 @@ pub fn open_noon() -> BrowserTab {
 const saved: [u8] = embed "saves.json"
 
 // Opens a browser in which market 2027 has been played in each square.
-pub fn open_saved(address: Str) -> BrowserTab {
+pub fn open_saved(address: Str) -> BrowserTab { open_with_save(saved.utf8_lossy(), address) }
+
+pub fn open_with_save(save: Str, address: Str) -> BrowserTab {
   tab = open_blank_tab()
-  tab.store(:local, "visits", saved.utf8_lossy())
+  tab.store(:local, "visits", save)
   tab.visit(address)
   tab.set_frame_rate(10)
   tab

@@ -20,7 +20,7 @@ test "a double click spends one exit" {
   tab.click("Leave by Drum Gate")
   tab.double_click("An outrage! Storm off")
   wait(10s)
-  expect tab.is_visible("3 exits left")
+  expect tab.is_visible("4 exits left")
 }
 
 test "leaving for another square in the middle of a walk ends the walk" {

@@ -4,9 +4,9 @@ const noon = Market(:noon, 1)
 const finest = noon.gossip.finest()
 const twin = noon.bolts.find(finest) else panic("there's no twin")
 
-test "noon allows four exits, and you can still stride after the last" {
+test "noon allows five exits, and you can still stride after the last" {
   var game = Game(noon)
-  for _ in 0..4 { expect game.storm_off(finest, noon_route("SWWW")) }
+  for _ in 0..5 { expect game.storm_off(finest, noon_route("SWWW")) }
   expect not game.storm_off(finest, noon_route("SWWW"))
   game.stride_to(twin)
   expect game.is_won() and game.price() * 2 == noon.price
@@ -17,7 +17,7 @@ test "an exit needs one of her cloths, and a way out of this square" {
   expect not game.storm_off(finest, noon_route("SWW"))
   expect not game.storm_off(finest, wander(:dusk, []))
   expect not game.storm_off(noon.gossip.stock[11], noon_route("SWWW"))
-  expect game.exits_left() == 4
+  expect game.exits_left() == 5
 }
 
 test "a wrong stride ends the game at the full price" {

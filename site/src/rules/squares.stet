@@ -5,7 +5,7 @@ import ./vector { Vector }
 
 pub table Square | label: Str | title: Str            | exits_allowed: Int {
   morning        | "Morning"  | "The Baobab Round"    | 3
-  noon           | "Noon"     | "The Painted Arcades" | 4
+  noon           | "Noon"     | "The Painted Arcades" | 5
   dusk           | "Dusk"     | "The Lantern Hive"    | 5
 }
 

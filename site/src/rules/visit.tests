@@ -35,7 +35,7 @@ test "a save that's been tampered with keeps only its lawful moves" {
     Move { cloth: gossip.stock[11], steps: out.stops[1..] },
   ]
   lawful = Move { cloth, steps: out.stops[1..] }
-  (saved, kept) = each((1, 1), (5, 4))
+  (saved, kept) = each((1, 1), (6, 5))
   moves = unlawful + List.filled(saved, lawful)
   played = Visit { square: :noon, seed: 1, moves, accused: 12 }.replayed()
   expect played.exits.size == kept and not played.is_over()

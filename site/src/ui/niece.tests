@@ -30,7 +30,7 @@ test "your niece corrects your chalk, and her advice goes when you ignore it" {
 
 test "your niece can't make up for wasted exits" {
   tab = open_noon()
-  for _ in 0..4 {
+  for _ in 0..5 {
     rehearse(tab, "violet fans", ["Pass between Bisi and Coco", "Leave by Salt Gate"])
   }
 

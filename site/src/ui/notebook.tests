@@ -23,12 +23,14 @@ test "one route gets a different call for each cloth, and the notebook has them 
   expect tab.texts(css(".ending.dye-violet, .ending.dye-emerald")) == ["2", "4"]
   expect stalls_with(tab, ".cry") == [5, 9, 10]
   expect stalls_with(tab, ".silence .dye-violet") == [1, 2, 6, 7, 10]
+  expect tab.is_visible("1 exit left")
+  rehearse(tab, "emerald fish", ["Leave by Kola Gate"])
   expect tab.is_visible("0 exits left") and tab.count(css(".waymark")) == 0
 }
 
 test "the dye is the cloth's color, and stops under the bunting where she cried" {
   tab = open_noon()
-  expect tab.is_disabled("An outrage! Storm off") and tab.is_visible("4 exits left")
+  expect tab.is_disabled("An outrage! Storm off") and tab.is_visible("5 exits left")
   rehearse(tab, "violet fans", round_by_the_east)
   edge = points_of(tab, ".wash.dye-violet path.pigment")
 

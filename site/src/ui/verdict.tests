@@ -10,7 +10,7 @@ test "deducing the twin halves the price, and every bolt is shown" {
   expect tab.texts(css(".verdict p")) == [
     "86,000 43,000 francs",
     "The twin was under Fatou’s counter.",
-    "You left nothing to luck, and used 2 of your 4 exits.",
+    "You left nothing to luck, and used 2 of your 5 exits.",
   ]
   expect tab.is_visible("Half price!") and tab.count(css(".saluting")) == 1
   expect stalls_with(tab, ".radiance") == [5] and tab.count(css(".bolt")) == 12
@@ -52,5 +52,5 @@ test "a finished market can be shared, left for the next, or played again" {
 
   tab.click("Wash the square and replay")
   tab.reload()
-  expect tab.is_visible("4 exits left") and tab.count(css(".bolt")) == 0
+  expect tab.is_visible("5 exits left") and tab.count(css(".bolt")) == 0
 }
