@@ -11,7 +11,7 @@ test "a reload in the middle of a walk keeps the exit spent, and keeps the chalk
   set_off(tab, "violet fans", past_fatou)
   tab.visit("/")
   expect tab.address() == "/#noon-1"
-  expect tab.texts(css(".heard")) == ["Cried between Bisi and Fatou. Silent at Bisi, Coco."]
+  expect tab.texts(css(".heard")) == ["Silent at Bisi, Coco. Then cried between Bisi and Fatou."]
   expect tab.is_visible("4 exits left") and stalls_with(tab, ".chalk") == [8]
 }
 

@@ -12,7 +12,7 @@ test "a saved morning has its exits and its chalk, and can still be won" {
   tab = open_saved("/#morning-2027")
   expect tab.texts(css(".goal strong")) == ["pink fans", "108,000 francs"]
   expect tab.texts(css(".heard")) == [
-    "Cried between Gifty and Hawa. Silent at Ama, Gifty.",
+    "Silent at Ama, Gifty. Then cried between Gifty and Hawa.",
     "Cried between Ama and Bisi.",
     "Let you go.",
   ]
@@ -28,8 +28,8 @@ test "a saved morning has its exits and its chalk, and can still be won" {
 test "a noon that was saved as won is still won" {
   tab = open_saved("/#noon-2027")
   expect tab.texts(css(".heard")) == [
-    "Cried between Fatou and Gifty. Silent at Bisi, Coco.",
-    "Cried between Gifty and Kemi. Silent at Coco, Dede, Gifty, Hawa.",
+    "Silent at Bisi, Coco. Then cried between Fatou and Gifty.",
+    "Silent at Coco, Dede, Gifty, Hawa. Then cried between Gifty and Kemi.",
     "Let you go. Silent at Ama, Bisi, Coco, Dede, Fatou, Gifty, Hawa.",
   ]
   expect tab.texts(css(".price, .whereabouts"))
@@ -44,11 +44,11 @@ test "a dusk that was saved last, and as lost, opens by itself and is still lost
   tab = open_saved("/")
   expect tab.address() == "/#dusk-2027"
   expect tab.texts(css(".heard")) == [
-    "Cried between Bisi and Gifty. Silent at Bisi, Coco.",
-    "Cried between Hawa and Lami. Silent at Coco, Dede, Gifty, Hawa.",
-    "Cried between Efua and Fatou. Silent at Ama, Efua.",
+    "Silent at Bisi, Coco. Then cried between Bisi and Gifty.",
+    "Silent at Coco, Dede, Gifty, Hawa. Then cried between Hawa and Lami.",
+    "Silent at Ama, Efua. Then cried between Efua and Fatou.",
     "Let you go. Silent at Dede, Hawa, Ife, Mansa.",
-    "Cried between Fatou and Kemi. Silent at Jojo, Kemi.",
+    "Silent at Jojo, Kemi. Then cried between Fatou and Kemi.",
   ]
   expect tab.texts(css(".price, .whereabouts"))
     == ["98,000 francs", "Fatou had only indigo cowries. The twin was under Gifty’s counter."]

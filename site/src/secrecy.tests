@@ -102,7 +102,7 @@ test "two markets that sound alike are drawn alike, until the stride has been wa
     expect_same_page(one, other)
   }
 
-  expect one.texts(css(".heard")).map(line => line.starts_with("Cried")) == [false, true]
+  expect one.texts(css(".heard")).map(line => line.starts_with("Let you go")) == [true, false]
   click_both(one, other, ["Ask your niece"])
   expect_same_page(one, other)
   click_both(one, other, ["I know who has the twin", "Suspect {pair.rival}"])

@@ -26,6 +26,7 @@ view Entry(exit: Exit, index: Int) {
   live quiet = List
     .filled_by(play.stall_count, stall => stall)
     .filter(stall => exit.finding(stall) == :silence)
+  live silences = "Silent at {@quiet.map(names.rival).join(", ")}."
 
   <button
     class="plain"
@@ -36,12 +37,16 @@ view Entry(exit: Exit, index: Int) {
     <span class="ordinal">{index + 1}</span>
     <Swatch print={exit.cloth}/>
     <span class="heard">
-      if exit.cry_gap() is some(gap) {
-        <strong>"Cried between {names.pair(gap)}."</strong>
-      } else {
-        <strong>"Let you go."</strong>
+      match exit.cry_gap() {
+        some(gap) if @quiet.is_empty() => <strong>"Cried between {names.pair(gap)}."</strong>
+        some(gap) => {
+          "{@silences} " <strong>"Then cried between {names.pair(gap)}."</strong>
+        }
+        none => {
+          <strong>"Let you go."</strong>
+          if not @quiet.is_empty() { " {@silences}" }
+        }
       }
-      if not @quiet.is_empty() { " Silent at {@quiet.map(names.rival).join(", ")}." }
     </span>
   </button>
 }

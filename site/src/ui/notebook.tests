@@ -14,9 +14,9 @@ test "one route gets a different call for each cloth, and the notebook has them 
 
   rehearse(tab, "emerald fish", ["Pass between Bisi and Coco", "Leave by Salt Gate"])
   expect tab.texts(css(".heard")) == [
-    "Cried between Gifty and Kemi. Silent at Bisi, Coco, Gifty, Hawa.",
-    "Cried between Fatou and Jojo. Silent at Bisi, Coco, Gifty, Hawa, Kemi.",
-    "Cried between Gifty and Kemi. Silent at Bisi, Coco, Gifty, Hawa.",
+    "Silent at Bisi, Coco, Gifty, Hawa. Then cried between Gifty and Kemi.",
+    "Silent at Bisi, Coco, Gifty, Hawa, Kemi. Then cried between Fatou and Jojo.",
+    "Silent at Bisi, Coco, Gifty, Hawa. Then cried between Gifty and Kemi.",
     "Let you go. Silent at Bisi, Coco, Dede, Gifty, Hawa.",
   ]
   expect tab.texts(css(".ordinal")) == ["1", "2", "3", "4"]
@@ -26,6 +26,11 @@ test "one route gets a different call for each cloth, and the notebook has them 
   expect tab.is_visible("1 exit left")
   rehearse(tab, "emerald fish", ["Leave by Kola Gate"])
   expect tab.is_visible("0 exits left") and tab.count(css(".waymark")) == 0
+}
+
+test "an entry's outcome is in bold, and its silences aren't" {
+  expect open_saved("/#morning-2027").texts(css(".heard strong"))
+    == ["Then cried between Gifty and Hawa.", "Cried between Ama and Bisi.", "Let you go."]
 }
 
 test "the dye is the cloth's color, and stops under the bunting where she cried" {
