@@ -1,3 +1,4 @@
+import json
 import test_tabs { BrowserTab, css, open_blank_tab, open_tab, wait }
 import ./steps {
   open_noon, past_fatou, rehearse, round_by_the_east, set_off, stalls_with, stride_to, traced,
@@ -104,10 +105,22 @@ test "the game goes on when nothing can be saved" {
 }
 
 fn open_with(visits: [Text], address: Str) -> BrowserTab {
-  tab = open_blank_tab()
-  tab.store(:local, "visits", "[{visits.join(",")}]")
-  tab.visit(address)
-  tab
+  steps.open_with_save("[{visits.join(",")}]", address)
+}
+
+fn saved_games() -> List<Text> {
+  json.decode<List<json.RawJson>>(steps.saved).map(it => it.json())
+}
+
+test "entries that can't be read don't cost the games that are saved between them" {
+  entries = [`{"square":"midnight","seed":3}`] + saved_games() + [`{"square":"noon","seed":0}`]
+  tab = open_with(entries, "/#noon-2027")
+  expect tab.count(css(".heard")) == 3 and tab.texts(css(".price")) == ["66,000 33,000 francs"]
+  tab.reload()
+  for (address, exits) in [("/#morning-2027", 3), ("/#dusk-2027", 5)] {
+    tab.visit(address)
+    expect tab.count(css(".heard")) == exits
+  }
 }
 
 fn finished_noon(seed: Int) -> Text { `{"square": "noon", "accused": 0, "seed": ` + "{seed}}" }

@@ -7,7 +7,7 @@ pub fn open_noon() -> BrowserTab {
   tab
 }
 
-const saved: [u8] = embed "saves.json"
+pub const saved: [u8] = embed "saves.json"
 
 // Opens a browser in which market 2027 has been played in each square.
 pub fn open_saved(address: Str) -> BrowserTab { open_with_save(saved.utf8_lossy(), address) }
