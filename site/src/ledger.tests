@@ -123,6 +123,40 @@ test "entries that can't be read don't cost the games that are saved between the
   }
 }
 
+// The entries that are in the browser's storage.
+fn stored(tab: BrowserTab) -> List<Visit> {
+  json.decode<List<Visit>>(tab.stored(:local, "visits") else panic("nothing is saved"))
+}
+
+// The places in an entry where any JSON at all may be found.
+table Damage | entry: Str {
+  whole      | "?"
+  square     | `{"square":?,"seed":7}`
+  seed       | `{"square":"noon","seed":?}`
+  moves      | `{"square":"noon","seed":7,"moves":?}`
+  cloth      | `{"square":"noon","seed":7,"moves":[{"cloth":?,"steps":[]}]}`
+  accused    | `{"square":"noon","seed":7,"accused":?}`
+  chalked    | `{"square":"noon","seed":7,"chalked":?}`
+  repeated   | `{"square":"noon","seed":7,"seed":?}`
+}
+
+test "whatever else is in the list, and wherever, each game that can be read is kept" (
+  damages: [(u8, Damage, json.Sample); 3],
+) {
+  var entries = saved_games()
+  for (place, damage, sample) in damages {
+    entries.insert(Int(place) % (entries.size + 1), damage.entry.replace("?", sample.tree().json()))
+  }
+
+  kept = stored(open_with(entries, "/#morning-1"))
+  expect json.decode<List<Visit>>(steps.saved).all(game => kept.has(game))
+}
+
+test "a save that isn't a list starts afresh" {
+  tab = steps.open_with_save(each("", "7", `"noon"`, `{"square":"noon","seed":3}`), "/")
+  expect tab.address() == "/#morning-1" and stored(tab) == [Visit { square: :morning, seed: 1 }]
+}
+
 fn finished_noon(seed: Int) -> Text { `{"square": "noon", "accused": 0, "seed": ` + "{seed}}" }
 
 test "200 markets are remembered, and one more forgets the one that was left longest ago" {
