@@ -7,7 +7,12 @@ import ./rules/visit { Visit }
 const most_visits = 200
 
 // The latest is last.
-live visits = storage.slot("visits", List<Visit>(), on.outside_change: @outside_changes += 1)
+live visits = storage.slot(
+  "visits",
+  List<Visit>(),
+  from_text: visit.parse_list,
+  on.outside_change: @outside_changes += 1,
+)
 
 // This counts the times that another tab has saved something.
 pub var outside_changes = 0

@@ -46,6 +46,15 @@ pub fn Visit.replayed(self) -> Game {
   played
 }
 
+// Reads a saved list, and leaves out any entry that can't be read. It's the call of `decode_saved`
+// that has Stet check changes to Visit against saved/.
+pub fn parse_list(text: Str) -> List<Visit>? {
+  json.decode_saved<List<Visit>>(text) catch _ {
+    entries = try json.try_decode<List<json.RawJson>>(text)
+    entries.filter_map(entry => json.try_decode<Visit>(entry.text()))
+  }
+}
+
 // Reads a market's name from a link, such as "noon-12".
 pub fn parse_name(name: Str) -> (Square, Seed)? {
   (square, some(seed)) = name.cut('-') else return none
