@@ -167,6 +167,13 @@ test "200 markets are remembered, and one more forgets the one that was left lon
   }
 }
 
+test "a finished market outlasts 200 that were only opened" {
+  opened = List.filled_by(199, i => json.encode(Visit { square: :dusk, seed: i + 1 }))
+  tab = open_with([finished_noon(2027)] + opened, "/#dusk-200")
+  tab.visit("/#noon-2027")
+  expect tab.is_visible(css(".verdict"))
+}
+
 test "another market is the next that isn't finished, going round after the last" {
   tab = open_with([1, 2, 4, 999_999].map(finished_noon), "/#noon-999999")
   tab.click("Another noon market")
