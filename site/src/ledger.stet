@@ -1,10 +1,9 @@
 // The markets that have been visited in this browser.
 import storage
+import ./rules/history
 import ./rules/market { Seed }
 import ./rules/squares { Square }
 import ./rules/visit { Visit }
-
-const most_visits = 200
 
 // The latest is last.
 live visits = storage.slot(
@@ -27,13 +26,7 @@ pub fn latest_seed(square: Square) -> Seed {
   @visits.value.last_where(it => it.square == square)?.seed else 1
 }
 
-pub fn record(latest: Visit) {
-  @visits.change(all => {
-    all.retain(it => not it.is_to(latest.square, latest.seed))
-    all.push(latest)
-    if all.size > most_visits { _ = all.remove(0) }
-  })
-}
+pub fn record(latest: Visit) { @visits.change(all => all = history.after(all, latest)) }
 
 // The first market in this square that hasn't been played to its end, counting on from `first`.
 pub fn first_unfinished(square: Square, first: Seed) -> Seed {
