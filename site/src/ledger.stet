@@ -17,7 +17,7 @@ live visits = storage.slot(
 pub var outside_changes = 0
 
 pub fn find(square: Square, seed: Seed) -> Visit? {
-  @visits.value.last_where(it => it.is_to(square, seed))
+  @visits.value.last_where(it => it.is_to(square, seed) and not it.is_forgotten)
 }
 
 pub fn latest_square() -> Square { @visits.value.last()?.square else :morning }

@@ -159,12 +159,38 @@ test "a save that isn't a list starts afresh" {
 
 fn finished_noon(seed: Int) -> Text { `{"square": "noon", "accused": 0, "seed": ` + "{seed}}" }
 
-test "200 markets are remembered, and one more forgets the one that was left longest ago" {
+test "200 played markets are remembered, and one more forgets the one that was left longest ago" {
   tab = open_with(List.filled_by(200, i => finished_noon(i + 1)), "/#noon-1")
+  tab.visit("/#noon-201")
+  for step in ["Leave by Kola Gate", "An outrage! Storm off"] { tab.click(step) }
   for (seed, is_finished) in [(201, false), (1, true), (3, true), (200, true), (2, false)] {
     tab.visit("/#noon-{seed}")
     expect tab.is_visible(css(".verdict")) == is_finished
   }
+}
+
+test "markets that are only opened push none out, and are still where you come back to" {
+  tab = open_with([finished_noon(2027)] + List.filled_by(199, i => finished_noon(i + 1)), "/")
+  games = stored(tab)
+  for address in ["/#morning-1", "/#morning-2", "/#dusk-9", "/"] { tab.visit(address) }
+  expect games.size == 200 and stored(tab)[..200] == games and tab.address() == "/#dusk-9"
+  tab.click("Morning")
+  expect tab.address() == "/#morning-2"
+  tab.click("Chalk out Ama")
+  expect stored(tab)
+    == games[1..]
+      + [Visit { square: :dusk, seed: 9 }, Visit { square: :morning, seed: 2, chalked: [0] }]
+}
+
+test "a square's last market, once forgotten, is still its button's and stays in its own tab" {
+  games: List<Text> = [saved_games()[0]] + List.filled_by(199, i => finished_noon(i + 1))
+  one = open_with(games, "/#morning-2027")
+  one.store(:local, "visits", "[{games.join(",")}]")
+  other = open_tab("/#dusk-1")
+  for step in ["Chalk out Ama", "Chalk out Ama"] { other.click(step) }
+  expect one.count(css(".heard")) == 3
+  other.click("Morning")
+  expect other.address() == "/#morning-2027" and other.count(css(".heard")) == 0
 }
 
 test "a finished market outlasts 200 that were only opened" {

@@ -16,6 +16,8 @@ pub data Visit {
   moves: List<Move> = [],
   accused: Stall? = none,
   chalked: List<Stall> = [],
+  // Its game was dropped to make room. Unlike a washed square, that needn't clear another tab.
+  is_forgotten: Bool = false,
 }
 
 pub Move is Json
@@ -31,6 +33,10 @@ pub fn Visit.of(played: Game) -> Visit {
 }
 
 pub fn Visit.is_to(self, square: Square, seed: Seed) -> Bool { @square == square and @seed == seed }
+
+pub fn Visit.is_played(self) -> Bool {
+  not @moves.is_empty() or @accused is not none or not @chalked.is_empty()
+}
 
 // Moves that the rules refuse are left out.
 pub fn Visit.replayed(self) -> Game {

@@ -1,0 +1,25 @@
+import ./squares { Square }
+
+// With so few seeds, steps often come back to a market.
+type FewSeeds = Int where 1 <= it <= 4
+type Step { square: Square, seed: FewSeeds, is_chalked: Bool }
+
+test "near the limit, each square keeps its last market, and no other unplayed one" (
+  steps: List<Step>,
+) {
+  var visits = List.filled_by(199, i => {
+    Visit { square: if i == 0 { :dusk } else { :noon }, seed: i + 1, chalked: [0] }
+  })
+
+  var last_seeds: List<Int?> = [none, 199, 1]
+  for step in steps {
+    chalked: List<Int> = if step.is_chalked { [0] } else { [] }
+    visits = after(visits, Visit { square: step.square, seed: step.seed, chalked })
+    last_seeds[Int(step.square)] = step.seed
+    expect visits.count(it => it.chalked == [0]) <= 200
+    expect visits.all(it => it.chalked == [0] or last_seeds[Int(it.square)] == it.seed)
+    for square in Square.all {
+      expect visits.last_where(it => it.square == square)?.seed == last_seeds[Int(square)]
+    }
+  }
+}
