@@ -1,5 +1,11 @@
+import json
+import random
 import test_tabs { BoundingBox, BrowserTab, css, open_tab, wait }
-import ../steps { open_noon, past_fatou, rehearse, stride_to }
+import ../rules/helpers { wander }
+import ../rules/market { Market, Seed }
+import ../rules/squares { Square }
+import ../rules/visit { Move, Visit }
+import ../steps { open_noon, open_with_save, past_fatou, rehearse, stride_to }
 
 with test_tabs
 
@@ -58,4 +64,58 @@ test "five cries at one place can all be read, and so can their notes" {
   expect tab.count(css(".waymark")) == 0 and tab.is_disabled("An outrage! Storm off")
   stride_to(tab, "Fatou")
   expect tab.texts(css(".price")) == ["86,000 43,000 francs"]
+}
+
+fn random_game(square: Square, seed: Seed, exits: Int) -> Visit {
+  cloths = Market(square, seed).gossip.cloths
+  var rng = random.new(seed), game = Visit { square, seed }
+  for _ in 0..exits {
+    turns = List.filled_by(rng.below(16), _ => u8(rng.below(256)))
+    cloth = cloths[rng.below(cloths.size)]
+    game.moves.push(Move { cloth, steps: wander(square, turns).stops[1..] })
+  }
+
+  game
+}
+
+// For each gate and each avenue with bunting, a game whose one exit ends there.
+fn games_that_end_everywhere(square: Square, places: Int) -> List<Visit> {
+  var games = Map<Text, Visit>()
+  for seed in 1..5000 {
+    game = random_game(square, seed, 1)
+    exit = game.replayed().exits[0]
+    games[exit.cry_gap().map(gap => "{gap.one}, {gap.other}") else "{exit.route.end()}"] = game
+    if games.size == places { return games.values() }
+  }
+
+  panic("some place wasn't reached")
+}
+
+// The names are larger on a phone.
+fn expect_all_readable(games: List<Visit>) {
+  tab = open_with_save(json.encode(games), "/")
+  for game in games {
+    tab.visit("/#{game.square.name}-{game.seed}")
+    if game.moves.size < game.square.exits_allowed { tab.click("Leave by Drum Gate") }
+    for width in [390, 1280] {
+      tab.resize(width, 800)
+      expect_readable(tab, game.moves.size)
+    }
+  }
+}
+
+test "wherever a game's exits all end, they can be read, before the last one and after it" {
+  set_time_limit(300s)
+  (square, places) = each((Square.morning, 14 + 4), (Square.noon, 17 + 4), (Square.dusk, 26 + 4))
+  exits = square.exits_allowed - each(1, 0)
+  games = games_that_end_everywhere(square, places)
+  expect_all_readable(games.map(game => Visit { ..game, moves: List.filled(exits, game.moves[0]) }))
+}
+
+test "exits that end in different places can all be read" {
+  set_time_limit(300s)
+  square = each(Square.morning, Square.noon, Square.dusk)
+  expect_all_readable(
+    List.filled_by(8, i => random_game(square, i + 1, square.exits_allowed - i % 2))
+  )
 }
