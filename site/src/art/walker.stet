@@ -5,11 +5,12 @@ import ./cloth { CutFrom }
 import ./shapes
 import ./trail { Trail }
 
-// You haggle a step back from the start of the route, so as not to hide the queen.
-pub const step_back = Vector(0.0, 46.0)
+// In every square you haggle here, where you hide neither the queen nor a cry on the first avenue.
+pub const haggling_place = Vector(550.0, 326.0)
 
 pub view Walker(print: Print, course: Trail, paces: F64, is_moving: Bool) {
   live faces_left = course.at(paces + 2.0).x < course.at(paces - 2.0).x - 4.0
+  live step_back = haggling_place - course.at(0.0)
 
   <g class="billows dye-{print.dye.name}" class.settled={not is_moving}>
     for layer in 0..5 {
@@ -19,7 +20,7 @@ pub view Walker(print: Print, course: Trail, paces: F64, is_moving: Bool) {
   </g>
   <Figure
     print={print}
-    at={course.at(paces) + step_back * max(0.0, 1.0 - paces / 7.0)}
+    at={course.at(paces) + @step_back * max(0.0, 1.0 - paces / 7.0)}
     faces_left={@faces_left}
     sway={if is_moving { (paces * 0.55).sin() } else { 0.0 }}
   />

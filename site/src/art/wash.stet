@@ -1,6 +1,6 @@
 // What an exit leaves behind: dye along the ground, and a note at each stall that it told about.
 import ../rules/plan { Stall }
-import ../rules/prints { Print }
+import ../rules/prints { Dye, Print }
 import ../rules/queen { Exit, Finding }
 import ../rules/vector { Vector }
 import ./cloth { Emblem, Tile }
@@ -23,17 +23,47 @@ pub view Wash(exit: Exit, index: Int) {
   </g>
 }
 
-// An exit's number is in a burst where she cried out, or else on the gate that you left by.
-pub view Ending(exit: Exit, index: Int) {
-  live lift = if exit.call is none { Vector(F64(16 * index - 32), -34.0) } else { Vector(0.0, 0.0) }
+// An exit's number is in a burst where she cried out, or else on the gate that you left by. Marks
+// at one place run together into one, so all the rims are drawn first and all the numbers last.
+pub view Endings(exits: List<Exit>, spotlight: Int?) {
+  live marks = List
+    .filled_by(exits.size, index => Mark(exits, index))
+    .filter(mark => (spotlight else mark.index) == mark.index)
 
-  <g
-    class="ending dye-{exit.cloth.dye.name}"
-    transform={shapes.moved_to(Trail.of_exit(exit, index).end() + @lift)}
-  >
-    if exit.call is none { <circle r="12"/> } else { <path d={shapes.burst(20.0)}/> }
-    <text y="6">{index + 1}</text>
+  for mark in @marks { <g class="rim dye-{mark.dye.name}"><Blot mark={mark}/></g> }
+  for mark in @marks { <g class="blank"><Blot mark={mark}/></g> }
+  for mark in @marks {
+    <g class="ending dye-{mark.dye.name}" transform={shapes.moved_to(mark.at)}>
+      <text y="0.34em">{mark.index + 1}</text>
+    </g>
+  }
+}
+
+view Blot(mark: Mark) {
+  <g transform={shapes.moved_to(mark.at)}>
+    if mark.is_cry { <path d={shapes.burst(19.0)}/> } else { <circle r="11"/> }
   </g>
+}
+
+type Mark { key index: Int, dye: Dye, is_cry: Bool, at: Vector }
+
+// The exits that end at one place have their numbers in a row about it.
+fn Mark.new(exits: [Exit], index: Int) -> Mark {
+  exit = exits[index]
+  place = end_of(exit)
+  earlier = exits[..index].count(other => end_of(other) == place)
+  later = exits[index + 1..].count(other => end_of(other) == place)
+  at = place + Vector(8.0 * F64(earlier - later), 0.0)
+  Mark { index, dye: exit.cloth.dye, is_cry: exit.call is not none, at }
+}
+
+// This is the middle of the bunting, whichever way it was passed, or else the gate's arch.
+fn end_of(exit: Exit) -> Vector {
+  stops = exit.route.points()
+  match exit.call {
+    some(avenue) => (stops[avenue] + stops[avenue + 1]) / 2.0
+    none => stops[stops.size - 1] - Vector(0.0, 34.0)
+  }
 }
 
 pub view Stain(cloth: Print, points: List<Vector>, index: Int) {

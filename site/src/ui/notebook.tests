@@ -50,8 +50,10 @@ test "a notebook entry picks out its own dye" {
   for cloth in ["scarlet suns", "violet fans"] { rehearse(tab, cloth, round_by_the_east) }
   tab.click(css(".notebook li:first-child button"))
   expect tab.count(css(".faded")) == 1 and tab.count(css(".faded .wash.dye-violet")) == 1
+  expect tab.texts(css(".ending")) == ["1"] and tab.count(css(".rim:not(.dye-scarlet)")) == 0
   tab.click(css(".notebook li:first-child button"))
   expect tab.count(css(".faded")) == 0
+  expect tab.texts(css(".ending")) == ["1", "2"] and tab.count(css(".rim.dye-violet")) == 1
 }
 
 // Each stall that has notes, with the kind and the color of each, in order.

@@ -6,10 +6,9 @@ import ../art/skyline { Skyline, Trees }
 import ../art/stall { Booth, ChalkCross }
 import ../art/unveiling { Bolt, Confetti }
 import ../art/walker { Figure, Walker }
-import ../art/wash { Ending, Findings, Stain, Wash }
+import ../art/wash { Endings, Findings, Stain, Wash }
 import ../art/watercolor { Sheet }
 import ../play
-import ../rules/plan { throne }
 import ../walk
 import ./stride { StallButtons }
 import ./waymarks { Waymarks }
@@ -26,13 +25,9 @@ pub view Scene() {
       </div>
     }
     <Stalls/>
-    <Sheet>
-      for index, exit in play.exits if not is_faded(index) key index {
-        <Ending exit={exit} index={index}/>
-      }
-    </Sheet>
     if not play.current.is_over() { <StallButtons/> }
     if play.can_trace { <Waymarks/> }
+    <Sheet><Endings exits={play.exits} spotlight={play.spotlight}/></Sheet>
     <Sheet><You/></Sheet>
     if mood() == :saluting { <Sheet><Confetti cloths={play.gossip.cloths}/></Sheet> }
   </section>
@@ -89,6 +84,6 @@ view You() {
     }
     <Walker print={play.held} course={course} paces={walk.paces} is_moving={walk.beat == :walking}/>
   } else {
-    <Figure print={play.held} at={play.square.plan().junctions[throne] + walker.step_back}/>
+    <Figure print={play.held} at={walker.haggling_place}/>
   }
 }

@@ -4,36 +4,36 @@ import test_tabs { BoundingBox, BrowserTab, css, open_tab, wait }
 import ../rules/helpers { wander }
 import ../rules/market { Market, Seed }
 import ../rules/squares { Square }
+import ../rules/vector { Vector }
 import ../rules/visit { Move, Visit }
 import ../steps { open_noon, open_with_save, past_fatou, rehearse, stride_to }
 
 with test_tabs
 
-// A dot is drawn in the middle of its button, and is under half as wide.
-fn dots(tab: BrowserTab) -> List<BoundingBox> {
-  if tab.count(css(".waymark")) == 0 { return [] }
-  tab.bounding_boxes(css(".waymark")).map(box => {
-    (width, height) = (box.width / 2.0, box.height / 2.0)
-    BoundingBox { x: box.x + width / 2.0, y: box.y + height / 2.0, width, height }
-  })
-}
+fn middle(box: BoundingBox) -> Vector { Vector(box.x + box.width / 2.0, box.y + box.height / 2.0) }
 
 // Each exit's number is in the picture with nothing painted over it, and neither a mark nor you
-// touch a stall's name or notes.
+// touch a stall's name or notes. Nor does a mark touch a dot.
 fn expect_readable(tab: BrowserTab, exits: Int) {
   expect tab.texts(css(".ending text")).sorted() == List.filled_by(exits, i => "{i + 1}")
   scene = tab.bounding_box(css(".scene"))
-  painted =
-    tab.bounding_boxes(css(".sheet :not(g)")) + dots(tab) + tab.bounding_boxes(css(".bubble"))
+  painted = tab.bounding_boxes(css(".sheet :not(g), .waymark")) + tab.bounding_boxes(css(".bubble"))
   for number in tab.bounding_boxes(css(".ending text")) {
     layer = painted.find(number) else panic("it isn't painted")
     expect painted[layer + 1..].count(box => box.overlaps(number)) == 0
     expect scene.x < number.x < scene.x + scene.width - number.width
   }
 
-  covers = tab.bounding_boxes(css(".sheet:has(.ending) :not(g), .figure"))
+  marks = tab.bounding_boxes(css(".sheet:has(.ending) :not(g)"))
+  covers = marks + tab.bounding_boxes(css(".figure"))
   for writing in tab.bounding_boxes(css(".booth .name, .scene .finding")) {
     expect covers.count(box => box.overlaps(writing)) == 0
+  }
+
+  // Marks and dots are round, and a dot is a quarter as wide as its button.
+  if tab.count(css(".waymark")) == 0 { return }
+  for dot in tab.bounding_boxes(css(".waymark")) {
+    expect marks.all(it => middle(it).distance_to(middle(dot)) > it.width / 2.0 + dot.width / 8.0)
   }
 }
 
@@ -91,14 +91,14 @@ fn games_that_end_everywhere(square: Square, places: Int) -> List<Visit> {
   panic("some place wasn't reached")
 }
 
-// The names are larger on a phone.
+// The picture's lettering is larger up to a width of 600. A low window is much quicker to paint.
 fn expect_all_readable(games: List<Visit>) {
   tab = open_with_save(json.encode(games), "/")
   for game in games {
     tab.visit("/#{game.square.name}-{game.seed}")
     if game.moves.size < game.square.exits_allowed { tab.click("Leave by Drum Gate") }
-    for width in [390, 1280] {
-      tab.resize(width, 800)
+    for width in [390, 601] {
+      tab.resize(width, 100)
       expect_readable(tab, game.moves.size)
     }
   }
