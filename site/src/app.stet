@@ -3,6 +3,7 @@ import widgets/toasts
 import ./art/cloth { Pattern }
 import ./art/watercolor { Filters }
 import ./play
+import ./sound { Balafon, WebAudio }
 import ./ui/cloths { Cloths, Goal }
 import ./ui/departure { Departure }
 import ./ui/masthead { Masthead }
@@ -13,6 +14,8 @@ import ./ui/stride { Stride }
 import ./ui/verdict { Verdict }
 
 const config = site.Config { base: "./" }
+
+with Balafon = WebAudio {}
 
 view Page() {
   <div class="page">

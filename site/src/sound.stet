@@ -55,7 +55,21 @@ task play_outcome {
 }
 
 fn strike(notes: [Int], loudness: F64) {
-  if not @is_on.value { return }
+  if @is_on.value { Balafon.strike(notes, loudness) }
+}
+
+// It's a port so that a test can listen.
+pub port Balafon {
+  strike(notes: [Int], loudness: F64)
+}
+
+pub data WebAudio {}
+
+pub WebAudio is Balafon {
+  fn strike(self, notes: [Int], loudness: F64) { synthesize(notes, loudness) }
+}
+
+fn synthesize(notes: [Int], loudness: F64) {
   if @audio is none and window.supports("AudioContext") { @audio = AudioContext() }
   context = @audio else return
   for i, note in notes {
