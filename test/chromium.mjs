@@ -1,0 +1,76 @@
+// Serves the built site on the loopback address, and runs functions in its page in Chromium.
+import { spawn } from "node:child_process"
+import { once } from "node:events"
+import { mkdtemp, readFile, rm } from "node:fs/promises"
+import { createServer } from "node:http"
+import { tmpdir } from "node:os"
+import { extname, join } from "node:path"
+
+const types = { ".html": "text/html", ".js": "text/javascript", ".svg": "image/svg+xml" }
+
+async function serve(request, response) {
+  const file = join(process.env.SITE, new URL(request.url, "file:").pathname)
+  const body = await readFile(file).catch(() => null)
+  response.writeHead(body ? 200 : 404, { "content-type": types[extname(file)] ?? "text/plain" })
+  response.end(body)
+}
+
+// Gives a function that makes one call of the DevTools protocol.
+function connect(chromium) {
+  const replies = []
+  let unread = ""
+  chromium.stdio[4].setEncoding("utf8").on("data", text => {
+    const messages = text.split("\0")
+    messages[0] = unread + messages[0]
+    unread = messages.pop()
+    for (const message of messages.map(it => JSON.parse(it))) replies[message.id]?.(message)
+  })
+
+  return (method, params, sessionId) => new Promise((resolve, reject) => {
+    const id = replies.push(({ result, error }) => error ? reject(error) : resolve(result)) - 1
+    chromium.stdio[3].write(JSON.stringify({ id, method, params, sessionId }) + "\0")
+  })
+}
+
+// `work` is given `run(market, act, argument)`, which opens a market with nothing saved and returns
+// what `act` does there. `prepare` runs in each page before the page's own script.
+export async function withChromium(prepare, work) {
+  const server = createServer(serve).listen(0, "127.0.0.1")
+  await once(server, "listening")
+  const profile = await mkdtemp(join(tmpdir(), "walk-away-"))
+  const flags = ["--headless", "--remote-debugging-pipe", `--user-data-dir=${profile}`]
+
+  // Chromium can't have its sandbox as root.
+  if (process.getuid?.() === 0) flags.push("--no-sandbox")
+  const stdio = ["ignore", "ignore", "ignore", "pipe", "pipe"]
+  const chromium = spawn(process.env.CHROME_PATH ?? "chromium", flags, { stdio })
+  const ended = once(chromium, "exit")
+  const call = connect(chromium)
+
+  async function run(market, act, argument) {
+    const context = await call("Target.createBrowserContext")
+    const target = await call("Target.createTarget", { url: "about:blank", ...context })
+    const { sessionId } = await call("Target.attachToTarget", { ...target, flatten: true })
+    const inPage = (method, params) => call(method, params, sessionId)
+    await inPage("Page.enable")
+    await inPage("Page.addScriptToEvaluateOnNewDocument", { source: `(${prepare})()` })
+    const url = `http://127.0.0.1:${server.address().port}/index.html#${market}`
+    await inPage("Page.navigate", { url })
+    const { result, exceptionDetails } = await inPage("Runtime.evaluate", {
+      expression: `(${act})(${JSON.stringify(argument)})`, awaitPromise: true, returnByValue: true,
+    })
+
+    await call("Target.disposeBrowserContext", context)
+    if (exceptionDetails) throw new Error(`${market}: ${result.description}`)
+    return result.value
+  }
+
+  try {
+    await Promise.race([work(run), ended.then(() => { throw new Error("Chromium ended early") })])
+  } finally {
+    chromium.kill()
+    await ended
+    server.close()
+    await rm(profile, { recursive: true, force: true, maxRetries: 10 })
+  }
+}

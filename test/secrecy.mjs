@@ -1,0 +1,146 @@
+#!/usr/bin/env node
+// A page test can read an attribute only by its name. So this plays the lookalike markets of
+// site/src/secrecy.tests on the built site, and compares their whole markup and every note.
+import assert from "node:assert/strict"
+import { withChromium } from "./chromium.mjs"
+
+const lookalikes = [
+  {
+    markets: ["morning-41139", "morning-54243"],
+    rival: "Coco",
+    exits: [
+      ["pink swallows", [2, 3, 4, 1, 19, 18, 17, 21]],
+      ["turquoise fans", [2, 3, 5, 6, 7, 10, 9, 8, 24]],
+    ],
+  },
+  {
+    markets: ["noon-284866", "noon-489994"],
+    rival: "Ife",
+    exits: [["pink fish", [5, 3, 4, 20]], ["pink swallows", [5, 3, 10, 12, 13, 18, 23]]],
+  },
+  {
+    markets: ["dusk-20713", "dusk-70609"],
+    rival: "Dede",
+    exits: [
+      ["gold fans", [10, 11, 14, 15, 16, 28, 29, 30, 26, 27, 36, 43]],
+      ["gold fans", [10, 11, 14, 15, 16, 17, 26, 27, 36, 43]],
+    ],
+  },
+]
+
+// The next three functions run in the page.
+
+// The clock moves only in `wait`, so that two walks are drawn at the same moments.
+function prepare() {
+  const realTimeout = setTimeout, timers = new Map()
+  const settle = () => new Promise(resolve => realTimeout(resolve))
+  let now = 0, lastId = 0
+  performance.now = Date.now = () => now
+  window.setTimeout = (run, ms = 0) => (timers.set(++lastId, { at: now + ms, run }), lastId)
+  window.requestAnimationFrame = draw => setTimeout(() => draw(now), 100 - now % 100)
+  window.clearTimeout = window.cancelAnimationFrame = id => timers.delete(id)
+  window.wait = async ms => {
+    for (const end = now + ms; now < end;) {
+      await settle()
+      now += 50
+      for (const [id, timer] of [...timers]) if (timer.at <= now && timers.delete(id)) timer.run()
+    }
+
+    await settle()
+  }
+
+  window.opened = async () => {
+    while (!document.querySelector(".booth")) await settle()
+    await wait(200)
+  }
+
+  // Painting the watercolor is slow, and doesn't change the markup.
+  document.adoptedStyleSheets = [new CSSStyleSheet()]
+  document.adoptedStyleSheets[0].replaceSync("html { display: none }")
+
+  window.notes = []
+  const start = OscillatorNode.prototype.start
+  OscillatorNode.prototype.start = function (when) {
+    notes.push(`${this.frequency.value} Hz at ${now} ms`)
+    start.call(this, when)
+  }
+}
+
+async function stalls() {
+  await opened()
+  const parts = "[class^=ground-], .sheet:has(.booth, #stall-0), .stall-buttons"
+  return [...document.querySelectorAll(parts)].map(part => part.outerHTML)
+}
+
+// Gives all that's drawn and played after each click and each frame, until the verdict.
+async function play({ rival, exits }) {
+  const moments = []
+  const button = name => name.startsWith("#")
+    ? document.querySelector(name)
+    : [...document.querySelectorAll("button")].find(it => (it.ariaLabel ?? it.textContent) === name)
+
+  // The skyline and the harmless bolts' prints are public, and do differ between the seeds.
+  function record(step) {
+    const page = document.documentElement.cloneNode(true)
+    page.querySelector("[class^=town-]").replaceChildren()
+    for (const [part, name] of [[".swatch", "aria-label"], ["g", "class"], ["path", "d"]]) {
+      for (const element of page.querySelectorAll(`.harmless ${part}`)) element.removeAttribute(name)
+    }
+
+    moments.push({ step, markup: page.outerHTML, notes: notes.splice(0) })
+  }
+
+  async function click(name, isOver = () => true) {
+    button(name).click()
+    do {
+      await wait(100)
+      if (document.querySelector(".verdict")) return
+      record(name)
+    } while (!isOver())
+  }
+
+  await opened()
+  record("opening")
+  for (const name of ["Sound", "How to play", "To market", `Chalk out ${rival}`]) await click(name)
+  for (const [cloth, steps] of exits) {
+    await click(`Pick up ${cloth}`)
+    for (const step of steps) await click(`#junction-${step}`)
+    await click("An outrage! Storm off", () => !document.querySelector(".billows"))
+  }
+
+  await click(document.querySelector(".notebook button").textContent)
+  for (const name of ["Ask your niece", "I know who has the twin"]) await click(name)
+  await click(`Suspect ${rival}`)
+  await click(`Stride to ${rival}`, () => false)
+  return { moments, verdict: document.querySelector(".verdict h2").textContent }
+}
+
+function expectSameMarkup(one, other, where) {
+  if (one === other) return
+  const [tags, otherTags] = [one, other].map(markup => markup.split(/(?=<)/))
+  const at = tags.findIndex((tag, i) => tag !== otherTags[i])
+  assert.fail(`${where}, one market has\n  ${tags[at]}\nand the other\n  ${otherTags[at]}`)
+}
+
+await withChromium(prepare, async run => {
+  for (const pair of lookalikes) {
+    const one = await run(pair.markets[0], play, pair)
+    const other = await run(pair.markets[1], play, pair)
+    assert.equal(one.moments.length, other.moments.length)
+    for (const [i, { step, markup, notes }] of one.moments.entries()) {
+      const where = `In ${pair.markets.join(" and ")}, after "${step}"`
+      expectSameMarkup(markup, other.moments[i].markup, where)
+      assert.deepEqual(notes, other.moments[i].notes, `${where}, the sound differs`)
+    }
+
+    assert(one.moments.some(moment => moment.notes.length > 0), "nothing was heard")
+    assert.equal(one.verdict, "She salutes you as an equal")
+    assert.equal(other.verdict, "She keeps her crown")
+    console.log(`${pair.markets.join(" and ")} are alike at ${one.moments.length} moments`)
+  }
+
+  // Fatou has the twin in the first of these, and Efua in the second.
+  const [one, other] = [await run("noon-1", stalls), await run("noon-2027", stalls)]
+  assert.equal(one.length, 4)
+  expectSameMarkup(one.join(""), other.join(""), "In noon-1 and noon-2027, before any exit")
+})
