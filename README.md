@@ -6,7 +6,7 @@ A game of deduction in a watercolor cloth market. You want Nana Victoire's fines
 
 1. **Pick up a cloth.** The panel lists every bolt that the rivals hide, and which of them share your cloth's color or motif.
 2. **Trace a route to a gate,** by tapping the dots, dragging along them, or using Tab and Enter. A far dot is reached by the shortest way, and an earlier one cuts the route back.
-3. **Storm off.** Your dye stops where she cried out, and each stall that you passed between gets a note of her silence or her cry. The notebook tells her silences first, and then her cry. Tap a stall to chalk it out.
+3. **Storm off.** Your dye stops where she cried out, under a mark with the numbers of all the exits that ended there. Each stall that you passed between gets a note of her silence or her cry. The notebook tells her silences first, and then her cry. Tap an entry to see its dye and number alone. Tap a stall to chalk it out.
 4. **Stride to a stall.** You get one try, and it doesn't use an exit.
 
 If you're stuck, ask your niece. She knows only what you do. She replaces your chalk with what really follows, and draws an exit to try.
@@ -19,7 +19,7 @@ If you're stuck, ask your niece. She knows only what you do. She replaces your c
 
 A market's number is its seed, and its address, such as `#noon-12`, gives a friend the same one. A link that names no market says so, and leads to the one that you last opened.
 
-The browser remembers the exits, stride and chalk of the last 200 markets that you opened, and its tabs share those. The cloth in your hand and a route that you haven't walked belong to one tab, and go when you reload or leave the market. Sound is off until you turn it on.
+A market is *played* while it has an exit, a stride or chalk. The browser remembers those for the 200 played markets that you opened most recently, and its tabs share them. A market that's only opened pushes none out, and a saved entry that can't be read costs only its own market. The bare address leads to the market that you last opened, and another square's button to that square's last, played or not. The cloth in your hand and a route that you haven't walked belong to one tab, and go when you reload or leave the market. Sound is off until you turn it on.
 
 The brief left these open, so they were decided here. Each rival hides one bolt, and everyone knows the list of them. A route can't meet itself. The outer avenues have a stall on only one side, so she never calls there. A lucky guess halves the price too, though the verdict says that it was luck.
 
@@ -35,10 +35,11 @@ These are **proved,** in site/src/rules:
 - **Routes.** A route starts at the queen, keeps to the avenues, and never comes to a junction twice. Any step that keeps to that is lawful.
 - **Exits.** An exit is accepted exactly when it has one of her cloths and reaches a gate of this square, you have an exit left, and you haven't made your stride. It leaves the earlier exits and the hidden bolts as they were.
 - **The stride.** There's one, to any stall of the square, and it leaves the exits and the bolts as they were. The price is exactly halved if that stall has her finest print, and is otherwise unchanged. Before the stride, the game isn't won and unveils no bolts.
+- **What's remembered.** Saving a market that's unplayed, or just as it was saved before, keeps every other played market as it was. One is dropped only when another takes their number past 200, and it's the one that was left longest ago.
 
-**Where the proofs stop.** They take the plan's word for where the avenues and gates are and which stalls an avenue runs between, and the squares' table for how many exits are allowed. They don't cover the test of whether a route has reached a gate, the deduction, the niece, the search that turns a tap into a route, which moves a save keeps, or anything that the page draws or says. They're about calls that return, so they don't rule out a panic.
+**Where the proofs stop.** They take the plan's word for where the avenues and gates are and which stalls an avenue runs between, and the squares' table for how many exits are allowed. They don't cover the test of whether a route has reached a gate, the deduction, the niece, the search that turns a tap into a route, which moves a save keeps, how a save is read or when it's written, or anything that the page draws or says. They're about calls that return, so they don't rule out a panic.
 
-These are **checked by the compiler.** No code outside rules/ can read a market's hidden bolts. Outside that folder, only play.stet may make an exit or a stride, replay a save or ask for the unveiled bolts, so a view can't try its luck in a copy of the game.
+These are **checked by the compiler.** No code outside rules/ can read a market's hidden bolts. Outside that folder, only play.stet may make an exit or a stride, replay a save or ask for the unveiled bolts, so a view can't try its luck in a copy of the game. Nor can the page call a function that's added to market.stet, unless package.stet is changed to allow it.
 
 These are **checked at run time.** A market's number has to be from 1 to 999999, whether it's typed, in a link or in a save. A saved game is played again through the rules, and any move that they refuse is left out.
 
@@ -51,18 +52,22 @@ These are **only tested:**
 - **Another tab leaves your cloth, route and suspect alone,** while they can be used. A second tab does each pair of six things, and the first is checked after each.
 - **Controls aren't hidden.** Her greetings and protests cover none, at four widths. The panel's controls are in sight when Tab reaches them, in four windows.
 - **The notebook, the stalls' notes and the dye** are read back from the page for eleven exits across the three squares. The trail's end is also checked for every avenue on which she can cry, in each direction and each exit's lane.
-- **The page gives nothing else away.** In each square, two markets that sound alike but hide their bolts differently are played side by side. Until the stride has been walked, they have to show the same words, labels and number of elements, and the same classes and positions for the queen, you and each stall. That leaves out inline styles, the shapes' other attributes, the skyline and the list of harmless bolts. Another test checks that a bolt's place on the public list says nothing of its stall. Anyone who runs the code can still work the deal out from the seed.
+- **Every exit's number can be read** while you stand by the queen, and no mark touches a stall's name, its notes or a dot. That's measured in Chromium at two widths, with a game's exits all ending at each avenue and gate in turn, and for 24 mixed games.
+- **The page gives nothing else away.** In each square, two markets that sound alike but hide their bolts differently are played side by side. Until the stride has been walked, they have to show the same words and labels. test/secrecy.mjs also compares their whole markup, with every attribute and inline style, and each note that's played, after every click and frame. That leaves out only the skyline and the harmless bolts' prints, which differ between seeds. Another test checks that a bolt's place on the public list says nothing of its stall. Anyone who runs the code can still work the deal out from the seed.
+- **Her tune** is played once for each cry, as she cries. It isn't played when she lets you go, and with sound off nothing is.
+- **A damaged entry costs no other.** Generated JSON is put among three saved games, which have to be kept. That each square keeps its last market is tested on generated visits near the limit.
 - **Links and saved games keep their meaning.** The page opens a fixed saved game in each square, from site/src/saves.json. Other tests pin every junction's number, and the deals of 502 seeds in each square. The deal uses only random calls that Stet keeps the same between releases.
-- The rest of what the page draws and says, its gestures, and saving. No test listens to the sound.
+- The rest of what the page draws and says, its gestures, and saving.
 
 ## Working on it
 
 It's written in Stet, whose pages are experimental, and it has only been tried in Chromium. It needs Node 22.15 or later.
 
-    stet run --watch    # serves the page, and shows each change that you save
-    stet test           # runs the tests, some of them in Chromium
-    stet prove          # proves the claims
-    stet release        # writes the site to site/dist
+    stet run --watch       # serves the page, and shows each change that you save
+    stet test              # runs the tests, some of them in Chromium
+    stet test --scripts    # also runs test/secrecy.mjs, which needs `chromium` on the PATH
+    stet prove             # proves the claims
+    stet release           # writes the site to site/dist
 
 In site/src, rules/ has the game, with no vars or views. play.stet, walk.stet, ledger.stet and address.stet have the page's state, art/ has the drawings, ui/ has the controls, and lines.stet has the dialogue. Links and saved games rely on how a seed is dealt and how junctions are numbered, so changing either changes what they mean, and fails the tests that pin them. proofs/found/ holds searches that `stet prove` saved.
 
