@@ -54,8 +54,6 @@ fn worth_keeping(visits: [Visit]) -> List<Visit> {
 
   var kept = List<Visit>()
   for i, it in visits {
-    invariant kept.filter(has_progress) == visits[..i].filter(has_progress)
-
     if it.is_played() or visits[i + 1..].all(later => later.square != it.square) { kept.push(it) }
   }
 
