@@ -2,7 +2,7 @@ import ./plan { Gap, Junction, Stall, throne }
 
 expect Square.all.map(square => square.plan().blocks.size) == [8, 12, 13]
 expect Square.all.map(square => square.plan().junctions.size) == [21 + 4, 20 + 4, 40 + 4]
-expect Square.all.map(square => square.exits_allowed) == [3, 4, 5]
+expect Square.all.map(square => square.exits_allowed) == [3, 5, 5]
 
 test "at noon, only the avenue straight ahead of the queen runs between two stalls" {
   gaps = grid.neighbors[throne].filter_map(next => grid.gap(throne, next))
