@@ -6,10 +6,20 @@ A game of deduction in a watercolor cloth market. You want Nana Victoire's fines
 
 1. **Pick up a cloth.** The panel lists every bolt that the rivals hide, and which of them share your cloth's color or motif.
 2. **Trace a route to a gate,** by tapping the dots, dragging along them, or using Tab and Enter. A far dot is reached by the shortest way, and an earlier one cuts the route back.
-3. **Storm off.** Your dye stops where she cried out, under a mark with the numbers of all the exits that ended there. Each stall that you passed between gets a note of her silence or her cry. The notebook tells her silences first, and then her cry. Tap an entry to see its dye and number alone. Tap a stall to chalk it out.
+3. **Storm off.** Your dye stops where she cried out, under a mark with the numbers of all the exits that ended there. Each stall that you passed between gets a note of her silence or her cry. The notebook tells her silences first, and then her cry. Tap an entry to see its dye and number alone.
 4. **Stride to a stall.** You get one try, and it doesn't use an exit.
 
-If you're stuck, ask your niece. She knows only what you do. She replaces your chalk with what really follows, and draws an exit to try.
+The *telling bolts* are the twin and then its look-alikes. Choose one to **work on,** and tap a stall to chalk that bolt out there, or to rub the cross away. A look-alike's cross is in its own color, with its motif in the middle, on the stall's roof. All chalk shows until the stride.
+
+If you're stuck, **ask your niece,** Zuzu. She knows only what you do. She replaces the twin's chalk with what really follows, and draws an exit to try.
+
+Or **ask about a stall,** at any time but during a walk, and she says whether it could hide the bolt that you're working on. That costs nothing, and she never looks at your chalk.
+
+- If it could, she gives the first placing of the telling bolts, by rivals' names, that fits every exit. If no other stall could, she says that it *must* be there.
+- If it couldn't, she names her evidence and explains it. That's the earliest exit whose silence at that stall rules the bolt out. Failing that, it's the fewest exits that rule it out by themselves, and the earliest of those that tie.
+- While her answer stands, the stall is marked and her evidence is picked out. It goes when you dismiss it, choose another bolt, pick out an entry, ask for advice or leave the market, or when the exits or the stride change in any tab.
+
+After a guess, the verdict names the stalls that could still have had the twin. If yours had been ruled out, it gives her evidence and explanation too. You can still ask, and she answers as she would have just before the stride.
 
 | Square | Stalls | Her cloths | Bolts like the twin | Exits allowed | Most that the niece needs |
 |-|-|-|-|-|-|
@@ -19,9 +29,11 @@ If you're stuck, ask your niece. She knows only what you do. She replaces your c
 
 A market's number is its seed, and its address, such as `#noon-12`, gives a friend the same one. A link that names no market says so, and leads to the one that you last opened.
 
-A market is *played* while it has an exit, a stride or chalk. The browser remembers those for the 200 played markets that you opened most recently, and its tabs share them. A market that's only opened pushes none out, and a saved entry that can't be read costs only its own market. The bare address leads to the market that you last opened, and another square's button to that square's last, played or not. The cloth in your hand and a route that you haven't walked belong to one tab, and go when you reload or leave the market. Sound is off until you turn it on.
+A market is *played* while it has an exit, a stride or any bolt's chalk. The browser remembers those for the 200 played markets that you opened most recently, and its tabs share them. A market that's only opened pushes none out, and a saved entry that can't be read costs only its own market. The bare address leads to the market that you last opened, and another square's button to that square's last, played or not. The cloth in your hand and a route that you haven't walked belong to one tab, and go when you reload or leave the market. So does the bolt that you're working on, which starts as the twin. Chalk in an old save is the twin's. Sound is off until you turn it on.
 
 The brief left these open, so they were decided here. Each rival hides one bolt, and everyone knows the list of them. A route can't meet itself. The outer avenues have a stall on only one side, so she never calls there. A lucky guess halves the price too, though the verdict says that it was luck.
+
+So were these, about asking. Each press of "Ask about a stall" is for one question, and "Never mind" or Escape backs out. You can ask while you're choosing a suspect, and keep the suspect. Her answer takes the place of an entry that you'd picked out, even if she names no exit. A stride to a stall that was ruled out counts as a guess, so its verdict names the possible stalls too. Washing the square opens the market afresh, with the twin chosen.
 
 ## Its rules, and how they're checked
 
