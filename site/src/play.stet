@@ -2,7 +2,8 @@
 import ./art/trail { Trail }
 import ./ledger
 import ./rules/advice
-import ./rules/deduction
+import ./rules/chalk { Chalk }
+import ./rules/deduction { twin }
 import ./rules/game { Game }
 import ./rules/market { Market, Seed }
 import ./rules/plan { Junction, Stall }
@@ -22,8 +23,8 @@ pub var is_blocked = false
 // The exit whose dye is picked out from the others.
 pub var spotlight: Int? = none
 
-// The stalls that the player has crossed out, rightly or not.
-pub var chalked = Set<Stall>()
+// What the player has crossed out, rightly or not.
+pub var chalked = Chalk([])
 
 // The suspects that your niece has named, for as long as her advice stands.
 pub var whisper: List<Stall>? = none
@@ -53,7 +54,7 @@ pub fn start_over() { resume(Visit { square: @square, seed: @seed }) }
 fn resume(saved: Visit) {
   walk.return_to_queen()
   @current = saved.replayed()
-  @chalked = Set.of(saved.chalked)
+  @chalked = saved.chalk()
   clear_choices()
   save()
 }
@@ -65,9 +66,7 @@ fn clear_choices() {
   clear_route()
 }
 
-fn save() {
-  ledger.record(Visit { ..Visit.of(@current), chalked: @chalked.keys() })
-}
+fn save() { ledger.record(Visit.of(@current, @chalked)) }
 
 // Tabs share a market's exits, stride and chalk. Each keeps its own cloth, route and suspect, for
 // as long as those can be used.
@@ -76,7 +75,7 @@ task follow_other_tabs {
   restart on ledger.outside_changes
 
   saved = ledger.find(@square, @seed) else return
-  @chalked = Set.of(saved.chalked)
+  @chalked = saved.chalk()
   played = saved.replayed()
   if played == @current { return }
 
@@ -143,7 +142,7 @@ pub fn toggle_spotlight(index: Int) {
 }
 
 pub fn toggle_chalk(stall: Stall) {
-  if @chalked.has(stall) { @chalked.swap_remove(stall) } else { @chalked.add(stall) }
+  @chalked.toggle(twin, stall)
   save()
 }
 
@@ -156,7 +155,7 @@ pub fn take_advice() {
   }
 
   @whisper = suspects
-  @chalked = Set.of(@square.plan().stalls().filter(stall => not suspects.has(stall)))
+  @chalked.redraw_twin(@square.plan().stalls().filter(stall => not suspects.has(stall)))
   save()
 }
 

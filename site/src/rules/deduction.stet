@@ -4,6 +4,11 @@ import ./plan { Stall }
 import ./prints { Print }
 import ./queen { Exit, first_call }
 
+// A telling bolt is known by its position in `threats`.
+pub type Telling = Int
+
+pub const twin: Telling = 0
+
 // One guess at where all the threats are, with a stall for each of `threats`.
 pub type Hiding { stalls: List<Stall> }
 
@@ -18,8 +23,8 @@ pub fn Hiding.feared_stalls(self, threats: [Print], cloth: Print) -> List<Stall>
   feared
 }
 
-// The bolts that could make her cry out for one cloth or another, with the twin first. It never
-// matters where the rest are.
+// The telling bolts, which could make her cry out for one cloth or another, with the twin first. It
+// never matters where the rest are.
 pub fn threats(gossip: Gossip) -> List<Print> {
   gossip.stock.filter(bolt => gossip.cloths.any(cloth => cloth.resembles(bolt)))
 }

@@ -4,7 +4,7 @@ import ./visit { Visit }
 const most_played = 200
 
 spec fn has_progress(it: Visit) -> Bool {
-  it.moves.size > 0 or it.accused is not none or it.chalked.size > 0
+  it.moves.size > 0 or it.accused is not none or it.chalked.size > 0 or it.lookalike_chalk.size > 0
 }
 
 spec fn is_elsewhere(it: Visit, other: Visit) -> Bool {

@@ -1,6 +1,8 @@
 // A game as it's saved. Only the player's moves are kept, and they're played again through the
 // rules, so nothing that's been saved can make the queen bluff or add an exit.
 import json { Json }
+import ./chalk { Chalk, Cross }
+import ./deduction { twin }
 import ./game { Game }
 import ./market { Market, Seed }
 import ./plan { Junction, Stall }
@@ -15,7 +17,9 @@ pub data Visit {
   seed: Seed,
   moves: List<Move> = [],
   accused: Stall? = none,
+  // The twin's crosses are kept apart, since older saves have only those.
   chalked: List<Stall> = [],
+  lookalike_chalk: List<Cross> = [],
   // Its game was dropped to make room. Unlike a washed square, that needn't clear another tab.
   is_forgotten: Bool = false,
 }
@@ -23,19 +27,32 @@ pub data Visit {
 pub Move is Json
 pub Visit is Json
 
-pub fn Visit.of(played: Game) -> Visit {
+pub fn Visit.of(played: Game, drawn: Chalk) -> Visit {
+  claim every cross: Cross {
+    result.chalk().crosses.has(cross) == drawn.crosses.has(cross)
+  }
+
   Visit {
     square: played.market.gossip.square,
     seed: played.market.seed,
     moves: played.exits.map(exit => Move { cloth: exit.cloth, steps: exit.route.stops[1..] }),
     accused: played.accused,
+    chalked: drawn.crosses.filter(cross => cross.bolt == twin).map(cross => cross.stall),
+    lookalike_chalk: drawn.crosses.filter(cross => cross.bolt != twin),
   }
+}
+
+pub fn Visit.chalk(self) -> Chalk {
+  Chalk(@chalked.map(stall => Cross { bolt: twin, stall }) + @lookalike_chalk)
 }
 
 pub fn Visit.is_to(self, square: Square, seed: Seed) -> Bool { @square == square and @seed == seed }
 
 pub fn Visit.is_played(self) -> Bool {
-  not @moves.is_empty() or @accused is not none or not @chalked.is_empty()
+  not @moves.is_empty()
+    or @accused is not none
+    or not @chalked.is_empty()
+    or not @lookalike_chalk.is_empty()
 }
 
 // Moves that the rules refuse are left out.

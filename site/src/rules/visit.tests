@@ -6,11 +6,20 @@ expect parse_name(each("", "noon", "noon-0", "noon-1000000", "night-1", "noon--1
 expect parse_list(`[null, {"square": "dusk", "seed": 4, "later": "field"}, [], {"seed": 1e999}]`)
   == some([Visit { square: :dusk, seed: 4 }])
 
+test "an old save's chalk is the twin's, and a look-alike's alone makes a market played" {
+  before = json.decode<Visit>(`{"square": "noon", "seed": 1, "chalked": [6, 0]}`)
+  expect before.chalk().crosses == [Cross { bolt: 0, stall: 6 }, Cross { bolt: 0, stall: 0 }]
+  game = Game(Market(:noon, 1))
+  expect Visit.of(game, Chalk([Cross { bolt: 2, stall: 11 }])).is_played()
+  expect not Visit.of(game, Chalk([])).is_played()
+}
+
 test "a saved game comes back as it was" (
   square: Square,
   seed: Seed,
   walks: [[u8; 8]; 6],
   stall: u8,
+  crosses: List<Cross>,
 ) {
   var played = Game(Market(square, seed))
   cloths = played.market.gossip.cloths
@@ -19,7 +28,8 @@ test "a saved game comes back as it was" (
   }
 
   played.stride_to(Int(stall) % 20)
-  expect json.decode<Visit>(json.encode(Visit.of(played))).replayed() == played
+  saved = json.decode<Visit>(json.encode(Visit.of(played, Chalk(crosses))))
+  expect saved.replayed() == played and Set.of(saved.chalk().crosses) == Set.of(crosses)
 }
 
 test "any saved moves at all give a game that can be drawn" (saved: Visit) {

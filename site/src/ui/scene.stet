@@ -9,6 +9,7 @@ import ../art/walker { Figure, Walker }
 import ../art/wash { Endings, Findings, Stain, Wash }
 import ../art/watercolor { Sheet }
 import ../play
+import ../rules/deduction { twin }
 import ../walk
 import ./stride { StallButtons }
 import ./waymarks { Waymarks }
@@ -66,7 +67,7 @@ view Stalls() {
       <g id="stall-{i}" transform={at_stall(i)}>
         if play.unveiled is some(bolts) {
           <Bolt print={bolts[i]} gossip={play.gossip}/>
-        } else if play.chalked.has(i) {
+        } else if play.chalked.has(twin, i) {
           <ChalkCross/>
         }
         <Findings stall={i} exits={play.exits}/>

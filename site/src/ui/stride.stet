@@ -2,6 +2,7 @@
 import ../art/shapes
 import ../names
 import ../play
+import ../rules/deduction { twin }
 
 pub view StallButtons() {
   <div class="stall-buttons" class.choosing={play.is_choosing} role="group" aria-label="Stalls">
@@ -13,7 +14,7 @@ pub view StallButtons() {
         style.top="{100.0 * center.y / shapes.height}%"
         aria-label="{if play.is_choosing { "Suspect" } else { "Chalk out" }} {names.rival(stall)}"
         aria-pressed={
-          if play.is_choosing { play.suspect == stall } else { play.chalked.has(stall) }
+          if play.is_choosing { play.suspect == stall } else { play.chalked.has(twin, stall) }
         }
         on.click={if play.is_choosing { play.choose(stall) } else { play.toggle_chalk(stall) }}
       ></button>
