@@ -4,6 +4,7 @@ import ./art/cloth { Pattern }
 import ./art/watercolor { Filters }
 import ./play
 import ./sound { Balafon, WebAudio }
+import ./ui/bolts { Bolts }
 import ./ui/cloths { Cloths, Goal }
 import ./ui/departure { Departure }
 import ./ui/masthead { Masthead }
@@ -32,6 +33,7 @@ view Page() {
             if play.is_choosing { <Stride/> } else { <Departure/> }
           }
         }
+        <Bolts/>
         <Notebook/>
       </div>
     </main>

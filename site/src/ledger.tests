@@ -137,6 +137,8 @@ table Damage | entry: Str {
   cloth      | `{"square":"noon","seed":7,"moves":[{"cloth":?,"steps":[]}]}`
   accused    | `{"square":"noon","seed":7,"accused":?}`
   chalked    | `{"square":"noon","seed":7,"chalked":?}`
+  lookalikes | `{"square":"noon","seed":7,"lookalike_chalk":?}`
+  cross      | `{"square":"noon","seed":7,"lookalike_chalk":[{"bolt":?,"stall":0}]}`
   repeated   | `{"square":"noon","seed":7,"seed":?}`
 }
 

@@ -1,5 +1,7 @@
-// The people of the market.
+// The people of the market, and the bolts that they speak of.
+import ./rules/deduction { Telling, twin }
 import ./rules/plan { Gap, Stall }
+import ./rules/prints { Print }
 
 pub const queen = "Nana Victoire"
 
@@ -11,3 +13,7 @@ const rivals: List<Text> = [
 
 pub fn rival(stall: Stall) -> Text { rivals[stall] }
 pub fn pair(gap: Gap) -> Text { "{rival(gap.one)} and {rival(gap.other)}" }
+
+pub fn bolt(telling_bolts: [Print], which: Telling) -> Text {
+  if which == twin { "the twin" } else { telling_bolts[which].name() }
+}

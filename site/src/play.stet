@@ -1,9 +1,10 @@
 // The game that's on the screen, and everything that the player can do to it.
 import ./art/trail { Trail }
 import ./ledger
+import ./names
 import ./rules/advice
 import ./rules/chalk { Chalk }
-import ./rules/deduction { twin }
+import ./rules/deduction { Telling, twin }
 import ./rules/game { Game }
 import ./rules/market { Market, Seed }
 import ./rules/plan { Junction, Stall }
@@ -23,6 +24,9 @@ pub var is_blocked = false
 // The exit whose dye is picked out from the others.
 pub var spotlight: Int? = none
 
+// The bolt that's being worked on.
+pub var chosen: Telling = twin
+
 // What the player has crossed out, rightly or not.
 pub var chalked = Chalk([])
 
@@ -35,6 +39,8 @@ pub var suspect: Stall? = none
 pub live gossip = @current.market.gossip
 pub live square = @gossip.square
 pub live seed = @current.market.seed
+pub live telling_bolts = deduction.threats(@gossip)
+pub live chosen_name = names.bolt(@telling_bolts, @chosen)
 pub live stall_count = @gossip.stock.size
 pub live is_deciding = not @current.is_over() and not walk.is_under_way
 pub live can_trace = @is_deciding and not @is_choosing and @current.exits_left() > 0
@@ -55,6 +61,7 @@ fn resume(saved: Visit) {
   walk.return_to_queen()
   @current = saved.replayed()
   @chalked = saved.chalk()
+  @chosen = twin
   clear_choices()
   save()
 }
@@ -68,8 +75,8 @@ fn clear_choices() {
 
 fn save() { ledger.record(Visit.of(@current, @chalked)) }
 
-// Tabs share a market's exits, stride and chalk. Each keeps its own cloth, route and suspect, for
-// as long as those can be used.
+// Tabs share a market's exits, stride and chalk. Each keeps its own cloth, route, bolt and suspect,
+// for as long as those can be used.
 task follow_other_tabs {
   run while ledger.outside_changes > 0
   restart on ledger.outside_changes
@@ -141,8 +148,10 @@ pub fn toggle_spotlight(index: Int) {
   @spotlight = if @spotlight == index { none } else { index }
 }
 
+pub fn work_on(bolt: Telling) { @chosen = bolt }
+
 pub fn toggle_chalk(stall: Stall) {
-  @chalked.toggle(twin, stall)
+  @chalked.toggle(@chosen, stall)
   save()
 }
 

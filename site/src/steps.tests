@@ -1,5 +1,6 @@
 // Steps and questions that the page tests share.
 import test_tabs { BrowserTab, css, open_blank_tab, open_tab, wait }
+import ./names
 
 pub fn open_noon() -> BrowserTab {
   tab = open_tab("/#noon-1")
@@ -79,6 +80,18 @@ pub fn rehearse(tab: BrowserTab, cloth: Str, steps: [Text]) {
 
 pub fn stalls_with(tab: BrowserTab, mark: Str) -> List<Int> {
   List.filled_by(13, i => i).filter(i => tab.count(css("#stall-{i} {mark}")) > 0)
+}
+
+// All the chalk that's drawn, such as "Ama: the twin".
+pub fn crosses(tab: BrowserTab) -> List<Text> {
+  stalls_with(tab, ":is(.chalk, .lookalike)").flat_map(stall => {
+    drawn = "#stall-{stall} > :is(.chalk, :has(.lookalike))"
+    List.filled_by(tab.count(css(drawn)), i => {
+      lookalike = css("{drawn}:nth-child({i + 1}) > .lookalike")
+      bolt = if tab.count(lookalike) > 0 { tab.attribute(lookalike, "data-print") } else { none }
+      "{names.rival(stall)}: {bolt else "the twin"}"
+    })
+  })
 }
 
 // The names of the bolts that have been brought out, stall by stall.

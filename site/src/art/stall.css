@@ -24,6 +24,9 @@
 .lantern { fill: #ffd76a; }
 .chalk rect { fill: var(--paper); opacity: 0.55; }
 .chalk path { fill: none; stroke: var(--faded-ink); stroke-width: 7; }
+.dust { stroke: var(--cream); stroke-width: 12; }
+.arms { stroke: color-mix(in srgb, var(--dye) 75%, var(--ink)); stroke-width: 7; }
+.lookalike circle { fill: var(--dye); }
 .name { fill: var(--ink); font-size: 20px; font-weight: 700; text-anchor: middle; }
 
 @media (max-width: 600px) {

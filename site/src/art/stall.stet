@@ -1,7 +1,9 @@
 // A rival's stall, drawn about its own center.
 import ../names
 import ../rules/plan { Stall }
+import ../rules/prints { Print }
 import ../rules/squares { Square }
+import ./cloth { Emblem }
 
 pub view Booth(square: Square, stall: Stall) {
   <g class="booth canvas-{stall * 3 % 5} skin-{stall % 3}">
@@ -66,5 +68,17 @@ pub view ChalkCross() {
   <g class="chalk">
     <rect x="-62" y="-70" width="124" height="110" rx="26"/>
     <path d="M-34 -56Q-4 -30 34 2M32 -58Q0 -24 -32 3"/>
+  </g>
+}
+
+const arms = "M-17 -17L17 17M17 -17L-17 17"
+
+// A note of a silence is a square with one stroke over it, so this is round, with two behind it.
+pub view LookalikeCross(print: Print) {
+  <g class="lookalike dye-{print.dye.name}" data-print={print.name()}>
+    <path class="dust" d={arms}/>
+    <path class="arms" d={arms}/>
+    <circle r="13.5"/>
+    <Emblem motif={print.motif}/>
   </g>
 }

@@ -17,7 +17,7 @@ pub view Notebook() {
         "Nothing yet. She always calls you back at the first true threat, and she never bluffs, so her silences tell you as much as her shouts."
       </p>
     } else if play.chalked.crosses.is_empty() and not play.current.is_over() {
-      <p>"Tap a stall to chalk it out, once you’re sure that it hasn’t got the twin."</p>
+      <p>"Tap a stall to chalk it out, once you’re sure that it hasn’t got {play.chosen_name}."</p>
     }
   </section>
 }

@@ -3,13 +3,14 @@ import ../art/ground { Bunting, Gates, Ground }
 import ../art/queen { Mood, Pavilion, Queen }
 import ../art/shapes
 import ../art/skyline { Skyline, Trees }
-import ../art/stall { Booth, ChalkCross }
+import ../art/stall { Booth, ChalkCross, LookalikeCross }
 import ../art/unveiling { Bolt, Confetti }
 import ../art/walker { Figure, Walker }
 import ../art/wash { Endings, Findings, Stain, Wash }
 import ../art/watercolor { Sheet }
 import ../play
-import ../rules/deduction { twin }
+import ../rules/deduction { Telling, twin }
+import ../rules/plan { Stall }
 import ../walk
 import ./stride { StallButtons }
 import ./waymarks { Waymarks }
@@ -67,13 +68,29 @@ view Stalls() {
       <g id="stall-{i}" transform={at_stall(i)}>
         if play.unveiled is some(bolts) {
           <Bolt print={bolts[i]} gossip={play.gossip}/>
-        } else if play.chalked.has(twin, i) {
-          <ChalkCross/>
+        } else {
+          <Crosses stall={i}/>
         }
         <Findings stall={i} exits={play.exits}/>
       </g>
     }
   </Sheet>
+}
+
+view Crosses(stall: Stall) {
+  for bolt, print in play.telling_bolts key bolt {
+    if not play.chalked.has(bolt, stall) { continue }
+    if bolt == twin {
+      <ChalkCross/>
+    } else {
+      <g transform={on_roof(bolt)}><LookalikeCross print={print}/></g>
+    }
+  }
+}
+
+// Each look-alike has its own end of the roof. In the morning, a dot comes close above some stalls.
+fn on_roof(bolt: Telling) -> Text {
+  "translate({if bolt == 1 { -44 } else { 44 }} {if play.square == :morning { -30 } else { -43 }})"
 }
 
 fn at_stall(i: Int) -> Text { shapes.moved_to(play.square.plan().center_of(i)) }

@@ -1,6 +1,7 @@
 import json
 import random
 import test_tabs { BoundingBox, BrowserTab, css, open_tab, wait }
+import ../rules/chalk { Cross }
 import ../rules/helpers { wander }
 import ../rules/market { Market, Seed }
 import ../rules/squares { Square }
@@ -91,15 +92,40 @@ fn games_that_end_everywhere(square: Square, places: Int) -> List<Visit> {
   panic("some place wasn't reached")
 }
 
+// Both look-alikes, crossed out at every stall. The morning draws just the first.
+const all_crosses = List.filled_by(2 * 13, i => Cross { bolt: 1 + i % 2, stall: i / 2 })
+
+// A box leaves out the width of a stroke, which is 6 of the picture's units on each side of a
+// cross. A dot is at most 0.6 as wide as its button.
+fn expect_chalk_to_cover_nothing(tab: BrowserTab) {
+  stroke = 6.0 * tab.bounding_box(css(".scene")).width / 1100.0
+  writing = tab.bounding_boxes(css(".booth .name, .scene .finding, .ending text, .lookalike"))
+  dots = if tab.count(css(".waymark")) > 0 { tab.bounding_boxes(css(".waymark")) } else { [] }
+  for box in tab.bounding_boxes(css(".lookalike")) {
+    (width, height) = (box.width + 2.0 * stroke, box.height + 2.0 * stroke)
+    cross = BoundingBox { x: box.x - stroke, y: box.y - stroke, width, height }
+    expect writing.filter(it => it.overlaps(cross)) == [box]
+    for dot in dots {
+      at = middle(dot)
+      nearest = Vector(at.x.clamp(cross.x, cross.x + width), at.y.clamp(cross.y, cross.y + height))
+      expect nearest.distance_to(at) > 0.3 * dot.width
+    }
+  }
+}
+
 // The picture's lettering is larger up to a width of 600. A low window is much quicker to paint.
 fn expect_all_readable(games: List<Visit>) {
-  tab = open_with_save(json.encode(games), "/")
+  tab = open_with_save(
+    json.encode(games.map(it => Visit { ..it, lookalike_chalk: all_crosses })),
+    "/",
+  )
   for game in games {
     tab.visit("/#{game.square.name}-{game.seed}")
     if game.moves.size < game.square.exits_allowed { tab.click("Leave by Drum Gate") }
     for width in [390, 601] {
       tab.resize(width, 100)
       expect_readable(tab, game.moves.size)
+      expect_chalk_to_cover_nothing(tab)
     }
   }
 }

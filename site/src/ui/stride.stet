@@ -12,14 +12,23 @@ pub view StallButtons() {
         class="plain"
         style.left="{100.0 * center.x / shapes.width}%"
         style.top="{100.0 * center.y / shapes.height}%"
-        aria-label="{if play.is_choosing { "Suspect" } else { "Chalk out" }} {names.rival(stall)}"
+        aria-label="{verb()} {names.rival(stall)}"
         aria-pressed={
-          if play.is_choosing { play.suspect == stall } else { play.chalked.has(twin, stall) }
+          if play.is_choosing {
+            play.suspect == stall
+          } else {
+            play.chalked.has(play.chosen, stall)
+          }
         }
         on.click={if play.is_choosing { play.choose(stall) } else { play.toggle_chalk(stall) }}
       ></button>
     }
   </div>
+}
+
+fn verb() -> Text {
+  if play.is_choosing { return "Suspect" }
+  if play.chosen == twin { "Chalk out" } else { "Chalk out {play.chosen_name} at" }
 }
 
 pub view Stride() {
