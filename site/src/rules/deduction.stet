@@ -10,7 +10,7 @@ pub type Telling = Int
 pub const twin: Telling = 0
 
 // One guess at where all the threats are, with a stall for each of `threats`.
-pub type Hiding { stalls: List<Stall> }
+pub type Hiding { pub readonly stalls: List<Stall> }
 
 pub fn Hiding.twin(self) -> Stall { @stalls[0] }
 
@@ -29,10 +29,14 @@ pub fn threats(gossip: Gossip) -> List<Print> {
   gossip.stock.filter(bolt => gossip.cloths.any(cloth => cloth.resembles(bolt)))
 }
 
-// Every hiding in which she would have called just when she did.
+// Every hiding in which she would have called just when she did, in the order of the twin's stall
+// and then of each look-alike's.
 pub fn possible_hidings(gossip: Gossip, exits: [Exit]) -> List<Hiding> {
   bolts = threats(gossip)
-  var hidings = all_hidings(bolts.size, gossip.stock.size)
+  fitting(all_hidings(bolts.size, gossip.stock.size), bolts, exits)
+}
+
+pub fn fitting(take hidings: List<Hiding>, bolts: [Print], exits: [Exit]) -> List<Hiding> {
   for exit in exits {
     gaps = exit.route.gaps()
     hidings.retain(hiding => {

@@ -1,4 +1,4 @@
-import ./helpers { noon_route, wander }
+import ./helpers { Rehearsal, heard_in, noon_route }
 import ./market { Market, Seed }
 import ./squares { Square }
 
@@ -18,13 +18,8 @@ test "a stall that's feared for both the color and the motif has the twin" {
   expect suspects(noon, exits) == [9]
 }
 
-type Rehearsal { cloth: u8, turns: [u8; 12] }
-
 test "the twin's stall is never ruled out" (square: Square, seed: Seed, tries: [Rehearsal; 4]) {
   dealt = Market(square, seed)
-  cloths = dealt.gossip.cloths
-  exits = tries.map(
-    it => Exit(cloths[Int(it.cloth) % cloths.size], wander(square, it.turns), dealt.bolts)
-  )
+  exits = heard_in(dealt, tries)
   expect suspects(dealt.gossip, exits).any(stall => dealt.bolts[stall] == dealt.gossip.finest())
 }

@@ -10,7 +10,10 @@
 //        |  8 |  9 | 10 | 11 |
 //     3  +----+----+----+----+
 //             |         |
+import ./advice
+import ./market { Gossip, Market }
 import ./plan { Junction }
+import ./queen { Exit }
 import ./route { Route }
 import ./squares { Square }
 import ./vector { Vector }
@@ -52,4 +55,37 @@ pub fn wander(square: Square, turns: [u8]) -> Route {
   }
 
   route.finished() else panic("a step that was offered led to a dead end")
+}
+
+pub type Rehearsal { cloth: u8, turns: [u8; 12] }
+
+pub fn heard_in(dealt: Market, tries: [Rehearsal]) -> List<Exit> {
+  cloths = dealt.gossip.cloths
+  tries.map(it => {
+    Exit(cloths[Int(it.cloth) % cloths.size], wander(dealt.gossip.square, it.turns), dealt.bolts)
+  })
+}
+
+// Between Bisi and Coco, Bisi and Fatou, and Ama and Efua, to Kola Gate.
+pub const short_way = "SWWW"
+
+// Exits from noon's first market, each given by its cloth's name and its directions.
+pub fn noon_exits(walks: [(Text, Text)]) -> List<Exit> {
+  dealt = Market(:noon, 1)
+  walks.map(((name, directions)) => {
+    cloth = dealt.gossip.cloths.first_where(it => it.name() == name) else panic("no such cloth")
+    Exit(cloth, noon_route(directions), dealt.bolts)
+  })
+}
+
+// The niece's first two exits from dusk's seventh market.
+pub fn dusk_seven() -> (Gossip, List<Exit>) {
+  dealt = Market(:dusk, 7)
+  var exits = List<Exit>()
+  for _ in 0..2 {
+    best = advice.best_exit(dealt.gossip, exits)
+    exits.push(Exit(best.cloth, best.route, dealt.bolts))
+  }
+
+  (dealt.gossip, exits)
 }
