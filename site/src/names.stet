@@ -17,3 +17,11 @@ pub fn pair(gap: Gap) -> Text { "{rival(gap.one)} and {rival(gap.other)}" }
 pub fn bolt(telling_bolts: [Print], which: Telling) -> Text {
   if which == twin { "the twin" } else { telling_bolts[which].name() }
 }
+
+// Such as "Ama, Bisi or Coco".
+pub fn rivals_in(stalls: [Stall], word: Str) -> Text { series(stalls.map(rival), word) }
+
+pub fn series(items: [Text], word: Str) -> Text {
+  if items.size <= 1 { return items.join("") }
+  "{items[..items.size - 1].join(", ")} {word} {items[items.size - 1]}"
+}

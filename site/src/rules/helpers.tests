@@ -10,13 +10,15 @@
 //        |  8 |  9 | 10 | 11 |
 //     3  +----+----+----+----+
 //             |         |
+import random
 import ./advice
-import ./market { Gossip, Market }
+import ./market { Gossip, Market, Seed }
 import ./plan { Junction }
 import ./queen { Exit }
 import ./route { Route }
 import ./squares { Square }
 import ./vector { Vector }
+import ./visit { Move, Visit }
 
 pub fn corner(x: Int, y: Int) -> Junction {
   point = Vector(F64(140 + 205 * x), F64(280 + 183 * y))
@@ -88,4 +90,16 @@ pub fn dusk_seven() -> (Gossip, List<Exit>) {
   }
 
   (dealt.gossip, exits)
+}
+
+pub fn random_game(square: Square, seed: Seed, exits: Int) -> Visit {
+  cloths = Market(square, seed).gossip.cloths
+  var rng = random.new(seed), game = Visit { square, seed }
+  for _ in 0..exits {
+    turns = List.filled_by(rng.below(16), _ => u8(rng.below(256)))
+    cloth = cloths[rng.below(cloths.size)]
+    game.moves.push(Move { cloth, steps: wander(square, turns).stops[1..] })
+  }
+
+  game
 }

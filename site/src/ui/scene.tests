@@ -1,12 +1,10 @@
 import json
-import random
 import test_tabs { BoundingBox, BrowserTab, css, open_tab, wait }
 import ../rules/chalk { Cross }
-import ../rules/helpers { wander }
-import ../rules/market { Market, Seed }
+import ../rules/helpers { random_game }
 import ../rules/squares { Square }
 import ../rules/vector { Vector }
-import ../rules/visit { Move, Visit }
+import ../rules/visit { Visit }
 import ../steps { open_noon, open_with_save, past_fatou, rehearse, stride_to }
 
 with test_tabs
@@ -65,18 +63,6 @@ test "five cries at one place can all be read, and so can their notes" {
   expect tab.count(css(".waymark")) == 0 and tab.is_disabled("An outrage! Storm off")
   stride_to(tab, "Fatou")
   expect tab.texts(css(".price")) == ["86,000 43,000 francs"]
-}
-
-fn random_game(square: Square, seed: Seed, exits: Int) -> Visit {
-  cloths = Market(square, seed).gossip.cloths
-  var rng = random.new(seed), game = Visit { square, seed }
-  for _ in 0..exits {
-    turns = List.filled_by(rng.below(16), _ => u8(rng.below(256)))
-    cloth = cloths[rng.below(cloths.size)]
-    game.moves.push(Move { cloth, steps: wander(square, turns).stops[1..] })
-  }
-
-  game
 }
 
 // For each gate and each avenue with bunting, a game whose one exit ends there.
