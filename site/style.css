@@ -29,7 +29,7 @@ h2 { margin: 0 0 0.25rem; color: var(--clay); font-size: 1.15rem; font-style: it
 
 /* A prompt keeps room for two lines, so that the buttons below it stay where they are. */
 .prompt { min-height: 2lh; margin: 0 0 0.4rem; font-size: 0.92rem; line-height: 1.25; }
-.buttons { display: flex; gap: 0.4rem; }
+.buttons { display: flex; flex-wrap: wrap; gap: 0.4rem; }
 .buttons > :first-child:not(.icon) { flex: auto; }
 section > .buttons + .buttons { margin-top: 0.4rem; }
 section:focus { outline: none; }

@@ -4,6 +4,7 @@ import ./art/cloth { Pattern }
 import ./art/watercolor { Filters }
 import ./play
 import ./sound { Balafon, WebAudio }
+import ./ui/asking
 import ./ui/bolts { Bolts }
 import ./ui/cloths { Cloths, Goal }
 import ./ui/departure { Departure }
@@ -19,7 +20,7 @@ const config = site.Config { base: "./" }
 with Balafon = WebAudio {}
 
 view Page() {
-  <div class="page">
+  <div class="page" on.keydown.escape={asking.back_out()}>
     <Definitions/>
     <Masthead/>
     <main>

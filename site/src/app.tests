@@ -114,7 +114,7 @@ test "in a narrow window, Shift+Tab brings a cloth out from under the square" {
   tab.resize(390, 700)
   rehearse(tab, "violet fans", past_fatou)
   tab.focus(css(".notebook button"))
-  for _ in 0..6 { tab.press("shift+tab") }
+  for _ in 0..7 { tab.press("shift+tab") }
   expect not tab.bounding_box(css(".cloth:focus")).overlaps(tab.bounding_box(css(".stage")))
 }
 

@@ -6,6 +6,7 @@ import ./rules/advice
 import ./rules/chalk { Chalk }
 import ./rules/deduction { Telling, twin }
 import ./rules/game { Game }
+import ./rules/inquiry
 import ./rules/market { Market, Seed }
 import ./rules/plan { Junction, Stall }
 import ./rules/prints { Print }
@@ -21,8 +22,8 @@ pub var held = @current.market.gossip.finest()
 pub var path = Route(:morning)
 pub var is_blocked = false
 
-// The exit whose dye is picked out from the others.
-pub var spotlight: Int? = none
+// The exit whose entry the player has picked out.
+var spotlight: Int? = none
 
 // The bolt that's being worked on.
 pub var chosen: Telling = twin
@@ -32,6 +33,10 @@ pub var chalked = Chalk([])
 
 // The suspects that your niece has named, for as long as her advice stands.
 pub var whisper: List<Stall>? = none
+
+// Whether the next stall that's tapped is a question for her, and the stall whose answer stands.
+pub var is_asking = false
+pub var asked: Stall? = none
 
 pub var is_choosing = false
 pub var suspect: Stall? = none
@@ -51,6 +56,15 @@ pub live unveiled = if @is_unveiled { @current.unveiled() } else { none }
 // These are the exits that the player has seen to the end.
 pub live exits = @current.exits[..@current.exits.size - (if @is_storming { 1 } else { 0 })].list()
 
+pub live answer = @asked.map(stall => inquiry.answer(@gossip, @exits, @chosen, stall))
+
+// The exits whose dye is picked out from the others, if any is.
+pub live picked_out: List<Int> = match (@answer, @spotlight) {
+  (some(:cannot(evidence)), _) => evidence
+  (_, some(index)) => [index]
+  else => []
+}
+
 pub fn enter(square: Square, seed: Seed) {
   resume(ledger.find(square, seed) else Visit { square, seed })
 }
@@ -69,6 +83,7 @@ fn resume(saved: Visit) {
 fn clear_choices() {
   @held = @gossip.finest()
   @spotlight = none
+  leave_questions()
   stop_choosing()
   clear_route()
 }
@@ -90,6 +105,7 @@ task follow_other_tabs {
   @current = played
   @spotlight = none
   @whisper = none
+  @asked = none
   if @current.is_over() { clear_choices() } else if @current.exits_left() == 0 { clear_route() }
 }
 
@@ -131,6 +147,7 @@ pub fn storm_off() {
   if not @current.storm_off(@held, @path) { return }
   save()
   @spotlight = none
+  leave_questions()
   clear_route()
   index = @current.exits.size - 1
   walk.perform(Trail.of_exit(@current.exits[index], index))
@@ -145,17 +162,37 @@ task come_back {
 }
 
 pub fn toggle_spotlight(index: Int) {
+  @asked = none
   @spotlight = if @spotlight == index { none } else { index }
 }
 
-pub fn work_on(bolt: Telling) { @chosen = bolt }
+pub fn work_on(bolt: Telling) {
+  if bolt != @chosen { @asked = none }
+  @chosen = bolt
+}
 
 pub fn toggle_chalk(stall: Stall) {
   @chalked.toggle(@chosen, stall)
   save()
 }
 
+pub fn begin_asking() { @is_asking = true }
+pub fn stop_asking() { @is_asking = false }
+pub fn dismiss_answer() { @asked = none }
+
+pub fn ask_about(stall: Stall) {
+  @is_asking = false
+  @asked = stall
+  @spotlight = none
+}
+
+fn leave_questions() {
+  stop_asking()
+  dismiss_answer()
+}
+
 pub fn take_advice() {
+  leave_questions()
   suspects = deduction.suspects(@gossip, @exits)
   if suspects.size > 1 and @current.exits_left() > 0 {
     best = advice.best_exit(@gossip, @exits)
@@ -168,7 +205,11 @@ pub fn take_advice() {
   save()
 }
 
-pub fn begin_choosing() { @is_choosing = true }
+pub fn begin_choosing() {
+  stop_asking()
+  @is_choosing = true
+}
+
 pub fn choose(stall: Stall) { @suspect = stall }
 
 pub fn stop_choosing() {

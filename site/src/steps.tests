@@ -108,3 +108,21 @@ pub fn stride_to(tab: BrowserTab, rival: Str) {
 }
 
 pub const past_fatou: List<Text> = ["Pass between Bisi and Coco", "Leave by Kola Gate"]
+
+pub fn ask_about(tab: BrowserTab, rival: Str) {
+  tab.click("Ask about a stall")
+  tab.click("Ask about {rival}")
+}
+
+pub fn zuzu_says(tab: BrowserTab) -> Text { tab.texts(css(".answer :is(strong, span)")).join(" ") }
+
+// Dusk's seventh market, after the niece's first two exits.
+pub fn open_dusk_seven() -> BrowserTab {
+  tab = open_tab("/#dusk-7")
+  tab.set_frame_rate(10)
+  for _ in 0..2 {
+    for step in ["Ask your niece", "An outrage! Storm off", "Hurry"] { tab.click(step) }
+  }
+
+  tab
+}

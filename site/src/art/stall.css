@@ -27,6 +27,9 @@
 .dust { stroke: var(--cream); stroke-width: 12; }
 .arms { stroke: color-mix(in srgb, var(--dye) 75%, var(--ink)); stroke-width: 7; }
 .lookalike circle { fill: var(--dye); }
+.asked rect { fill: none; stroke: var(--ink); stroke-width: 5; }
+.asked circle { fill: var(--ink); }
+.asked text { fill: var(--cream); font-size: 25px; font-weight: 700; text-anchor: middle; }
 .name { fill: var(--ink); font-size: 20px; font-weight: 700; text-anchor: middle; }
 
 @media (max-width: 600px) {

@@ -82,3 +82,11 @@ pub view LookalikeCross(print: Print) {
     <Emblem motif={print.motif}/>
   </g>
 }
+
+pub view AskedMark() {
+  <g class="asked">
+    <rect x="-70" y="-76" width="140" height="148" rx="34"/>
+    <circle cy="-70" r="15"/>
+    <text y="-62">"?"</text>
+  </g>
+}

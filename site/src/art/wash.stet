@@ -25,10 +25,10 @@ pub view Wash(exit: Exit, index: Int) {
 
 // An exit's number is in a burst where she cried out, or else on the gate that you left by. Marks
 // at one place run together into one, so all the rims are drawn first and all the numbers last.
-pub view Endings(exits: List<Exit>, spotlight: Int?) {
+pub view Endings(exits: List<Exit>, picked_out: List<Int>) {
   live marks = List
     .filled_by(exits.size, index => Mark(exits, index))
-    .filter(mark => (spotlight else mark.index) == mark.index)
+    .filter(mark => picked_out.is_empty() or picked_out.has(mark.index))
 
   for mark in @marks { <g class="rim dye-{mark.dye.name}"><Blot mark={mark}/></g> }
   for mark in @marks { <g class="blank"><Blot mark={mark}/></g> }

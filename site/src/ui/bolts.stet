@@ -2,6 +2,7 @@
 import ../art/cloth { Swatch }
 import ../names
 import ../play
+import ./asking { Asking }
 
 pub view Bolts() {
   <section>
@@ -19,5 +20,6 @@ pub view Bolts() {
         </button>
       }
     </div>
+    <Asking/>
   </section>
 }

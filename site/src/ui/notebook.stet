@@ -31,7 +31,7 @@ view Entry(exit: Exit, index: Int) {
   <button
     class="plain"
     title="Pick out this exit’s dye"
-    aria-pressed={play.spotlight == index}
+    aria-pressed={play.picked_out.has(index)}
     on.click={play.toggle_spotlight(index)}
   >
     <span class="ordinal">{index + 1}</span>

@@ -3,7 +3,7 @@ import ../art/ground { Bunting, Gates, Ground }
 import ../art/queen { Mood, Pavilion, Queen }
 import ../art/shapes
 import ../art/skyline { Skyline, Trees }
-import ../art/stall { Booth, ChalkCross, LookalikeCross }
+import ../art/stall { AskedMark, Booth, ChalkCross, LookalikeCross }
 import ../art/unveiling { Bolt, Confetti }
 import ../art/walker { Figure, Walker }
 import ../art/wash { Endings, Findings, Stain, Wash }
@@ -27,15 +27,17 @@ pub view Scene() {
       </div>
     }
     <Stalls/>
-    if not play.current.is_over() { <StallButtons/> }
+    if play.is_asking or not play.current.is_over() { <StallButtons/> }
     if play.can_trace { <Waymarks/> }
-    <Sheet><Endings exits={play.exits} spotlight={play.spotlight}/></Sheet>
+    <Sheet><Endings exits={play.exits} picked_out={play.picked_out}/></Sheet>
     <Sheet><You/></Sheet>
     if mood() == :saluting { <Sheet><Confetti cloths={play.gossip.cloths}/></Sheet> }
   </section>
 }
 
-fn is_faded(index: Int) -> Bool { (play.spotlight else index) != index }
+fn is_faded(index: Int) -> Bool {
+  not play.picked_out.is_empty() and not play.picked_out.has(index)
+}
 
 fn mood() -> Mood {
   if walk.is_under_way { return :wary }
@@ -71,6 +73,7 @@ view Stalls() {
         } else {
           <Crosses stall={i}/>
         }
+        if play.asked == i { <AskedMark/> }
         <Findings stall={i} exits={play.exits}/>
       </g>
     }

@@ -1,34 +1,58 @@
-// Chalking stalls out, and choosing the one to stride to.
+// Chalking stalls out, asking about them, and choosing the one to stride to.
 import ../art/shapes
 import ../names
 import ../play
 import ../rules/deduction { twin }
+import ../rules/plan { Stall }
+
+// What a tap on a stall does.
+type Tap = chalk | suspect | ask
+
+live tap: Tap = if play.is_asking { :ask } else if play.is_choosing { :suspect } else { :chalk }
 
 pub view StallButtons() {
-  <div class="stall-buttons" class.choosing={play.is_choosing} role="group" aria-label="Stalls">
+  <div class="stall-buttons" class.choosing={@tap != :chalk} role="group" aria-label="Stalls">
     for stall in 0..play.stall_count {
       center = play.square.plan().center_of(stall)
       <button
         class="plain"
+        id="stall-button-{stall}"
         style.left="{100.0 * center.x / shapes.width}%"
         style.top="{100.0 * center.y / shapes.height}%"
         aria-label="{verb()} {names.rival(stall)}"
-        aria-pressed={
-          if play.is_choosing {
-            play.suspect == stall
-          } else {
-            play.chalked.has(play.chosen, stall)
-          }
-        }
-        on.click={if play.is_choosing { play.choose(stall) } else { play.toggle_chalk(stall) }}
+        aria-pressed={is_pressed(stall)}
+        on.click={press(stall)}
       ></button>
     }
   </div>
 }
 
 fn verb() -> Text {
-  if play.is_choosing { return "Suspect" }
-  if play.chosen == twin { "Chalk out" } else { "Chalk out {play.chosen_name} at" }
+  match @tap {
+    :chalk if play.chosen == twin => "Chalk out"
+    :chalk => "Chalk out {play.chosen_name} at"
+    :suspect => "Suspect"
+    :ask => "Ask about"
+  }
+}
+
+fn is_pressed(stall: Stall) -> Bool? {
+  match @tap {
+    :chalk => play.chalked.has(play.chosen, stall)
+    :suspect => play.suspect == stall
+    :ask => none
+  }
+}
+
+fn press(stall: Stall) {
+  match @tap {
+    :chalk => play.toggle_chalk(stall)
+    :suspect => play.choose(stall)
+    :ask => {
+      play.ask_about(stall)
+      Window.focus("answer")
+    }
+  }
 }
 
 pub view Stride() {

@@ -37,8 +37,12 @@ pub view Waymarks() {
     <path class="halo" d={shapes.line(play.path.points())}/>
     <path class="traced dye-{play.held.dye.name}" d={shapes.line(play.path.points())}/>
   </Sheet>
+
+  // The dots are put away during a question, so that a tap that misses its stall can't change the
+  // route.
   <div
     class="waymarks dye-{play.held.dye.name}"
+    hidden={play.is_asking}
     role="group"
     aria-label="Your route"
     on.pointermove={drag(event)}

@@ -1,0 +1,56 @@
+// Asking your niece whether a stall could hide the bolt that you're working on.
+import icons { Icon }
+import ../play
+import ../rules/inquiry { Answer }
+import ../rules/plan { Stall }
+import ../rules/reasons { Spot }
+import ../walk
+import ../zuzu
+
+pub view Asking() {
+  <div class="buttons">
+    if play.is_asking {
+      <p class="invitation">
+        "Tap a stall, and Zuzu will say if it could hide {play.chosen_name}."
+      </p>
+      <button on.click={back_out()}>"Never mind"</button>
+    } else {
+      <button id="ask" disabled={walk.is_under_way} on.click={begin()}>"Ask about a stall"</button>
+    }
+  </div>
+  if (play.asked, play.answer) is (some(stall), some(answered)) {
+    <Reply stall={stall} answered={answered}/>
+  }
+}
+
+fn begin() {
+  play.begin_asking()
+  Window.focus("stall-button-0")
+}
+
+pub fn back_out() {
+  if not play.is_asking { return }
+  play.stop_asking()
+  Window.focus("ask")
+}
+
+view Reply(stall: Stall, answered: Answer) {
+  live words = zuzu.words(answered, Spot { bolt: play.chosen, stall }, play.gossip, play.exits)
+
+  <div id="answer" class="answer" tabindex="-1" role="group" aria-labelledby="answer-words">
+    <p id="answer-words">
+      <cite>"Zuzu says: "</cite><strong>{@words.finding}</strong>" "<span>{@words.because}</span>
+    </p>
+    <button
+      class="icon ghost"
+      aria-label="Dismiss her answer"
+      title="Dismiss her answer"
+      on.click={
+        play.dismiss_answer()
+        Window.focus("ask")
+      }
+    >
+      <Icon name={icons.x}/>
+    </button>
+  </div>
+}
