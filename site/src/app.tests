@@ -89,6 +89,14 @@ test "reading the rules leaves a half-traced route alone" {
   expect tab.count(css("dialog")) == 0 and traced(tab) == [(2, 0), (2, 1)]
 }
 
+test "the rules explain the look-alikes' chalk, and asking" {
+  tab = open_noon()
+  tab.click("How to play")
+  expect tab.attribute(css("dialog .lookalike"), "data-print") == "emerald fans"
+  expect tab.has_text(css("dialog"), "Your chalk for a look-alike, such as emerald fans.")
+  expect tab.has_text(css("dialog"), "Press “Ask about a stall”, and then a stall.")
+}
+
 test "sound is off until it's asked for, and then stays on" {
   tab = open_noon()
   expect tab.attribute("Sound", "aria-pressed") == "false"
@@ -104,7 +112,7 @@ test "on a phone, the walk and the verdict are both in sight" {
   tab.resize(390, 700)
   rehearse(tab, "violet fans", past_fatou)
   expect tab.bounding_box(css(".scene")).y >= 0.0
-  stride_to(tab, "Fatou")
+  stride_to(tab, each("Fatou", "Bisi"))
   heading = tab.bounding_box(css(".verdict h2"))
   expect not heading.overlaps(tab.bounding_box(css(".stage"))) and 0.0 < heading.y < 670.0
 }

@@ -38,9 +38,7 @@ view Reply(stall: Stall, answered: Answer) {
   live words = zuzu.words(answered, Spot { bolt: play.chosen, stall }, play.gossip, play.exits)
 
   <div id="answer" class="answer" tabindex="-1" role="group" aria-labelledby="answer-words">
-    <p id="answer-words">
-      <cite>"Zuzu says: "</cite><strong>{@words.finding}</strong>" "<span>{@words.because}</span>
-    </p>
+    <p id="answer-words"><Quoted words={@words}/></p>
     <button
       class="icon ghost"
       aria-label="Dismiss her answer"
@@ -53,4 +51,11 @@ view Reply(stall: Stall, answered: Answer) {
       <Icon name={icons.x}/>
     </button>
   </div>
+}
+
+pub view Quoted(words: zuzu.Words) {
+  <cite>"Zuzu says: "</cite>
+  <strong>{words.finding}</strong>
+  " "
+  <span>{words.because}</span>
 }

@@ -1,6 +1,7 @@
 // The rules, with this market's own prints as examples.
 import icons { Icon }
 import widgets/dialog
+import ../art/stall { LookalikeCross }
 import ../art/wash { Note }
 import ../names
 import ../play
@@ -17,6 +18,7 @@ pub view Help() {
       <h2 tabindex="-1" autofocus>"The art of leaving"</h2>
       <Rules/>
       <Legend/>
+      <Questions/>
       <footer><button class="primary" on.click={@is_open = false}>"To market"</button></footer>
     </dialog.Dialog>
   }
@@ -52,9 +54,22 @@ view Legend() {
       <Sample finding={:cry}/>"She cried out, because of this stall or the one across the avenue."
     </li>
     <li>
-      <Icon name={icons.x}/>"Your own chalk. Tap a stall to cross it out, and again to clear it."
+      <Icon name={icons.x}/>
+      "Your own chalk, for the twin. Tap a stall to cross it out, and again to clear it."
+    </li>
+    <li>
+      lookalike = play.telling_bolts[1]
+      <svg viewBox="-24 -24 48 48" aria-hidden="true"><LookalikeCross print={lookalike}/></svg>
+      "Your chalk for a look-alike, such as {lookalike.name()}. Choose it under “Work on a bolt”, and tap in the same way."
     </li>
   </ul>
+}
+
+view Questions() {
+  <p>
+    <strong>"Ask your niece why. "</strong>
+    "Press “Ask about a stall”, and then a stall. Zuzu says whether it could hide the bolt that you’re working on, and shows how it could or why it can’t. She goes by your exits and never by your chalk. Asking is free, even after your stride."
+  </p>
 }
 
 view Sample(finding: Finding) {

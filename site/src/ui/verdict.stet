@@ -6,13 +6,18 @@ import ../art/cloth { CutFrom }
 import ../ledger
 import ../names
 import ../play
-import ../rules/deduction
+import ../rules/deduction { twin }
+import ../rules/inquiry
 import ../rules/market
 import ../rules/plan { Stall }
+import ../rules/reasons { Spot }
 import ../rules/squares { Square }
+import ../zuzu
+import ./asking { Quoted }
 
 pub view Verdict(accused: Stall) {
   live is_won = play.current.is_won()
+  live suspects = deduction.suspects(play.gossip, play.exits)
 
   <section class="verdict" tabindex="-1" autofocus>
     <svg viewBox="0 0 240 66" aria-hidden="true">
@@ -28,9 +33,20 @@ pub view Verdict(accused: Stall) {
       <strong>"{play.current.price().with_commas()} francs"</strong>
     </p>
     <p class="whereabouts">{whereabouts(accused)}</p>
-    <p class="reasoning">{reasoning(accused)}</p>
+    <p class="reasoning">{reasoning(accused, @suspects)}</p>
+    if not @suspects.has(accused) { <Evidence accused={accused}/> }
+    if @suspects != [accused] {
+      <p class="suspects">"{names.rivals_in(@suspects, "or")} could still have had the twin."</p>
+    }
     <WhatNext/>
   </section>
+}
+
+view Evidence(accused: Stall) {
+  live answered = inquiry.answer(play.gossip, play.exits, twin, accused)
+  live words = zuzu.words(@answered, Spot { bolt: twin, stall: accused }, play.gossip, play.exits)
+
+  <p class="evidence"><Quoted words={@words}/></p>
 }
 
 view WhatNext() {
@@ -76,17 +92,16 @@ fn copy_link() {
 
 fn whereabouts(accused: Stall) -> Text {
   bolts = play.unveiled else panic("the verdict comes after the stride")
-  twin = bolts.find(play.gossip.finest()) else panic("every market has a twin")
-  found = "The twin was under {names.rival(twin)}’s counter."
-  if twin == accused {
+  owner = bolts.find(play.gossip.finest()) else panic("every market has a twin")
+  found = "The twin was under {names.rival(owner)}’s counter."
+  if owner == accused {
     found
   } else {
     "{names.rival(accused)} had only {bolts[accused].name()}. {found}"
   }
 }
 
-fn reasoning(accused: Stall) -> Text {
-  suspects = deduction.suspects(play.gossip, play.exits)
+fn reasoning(accused: Stall, suspects: [Stall]) -> Text {
   if not suspects.has(accused) {
     return "What you’d heard had already ruled {names.rival(accused)} out."
   }

@@ -1,5 +1,5 @@
-import test_tabs { css }
-import ../steps { open_noon, past_fatou, rehearse, stalls_with, stride_to }
+import test_tabs { css, wait }
+import ../steps { open_dusk_seven, open_noon, past_fatou, rehearse, stalls_with, stride_to }
 
 with test_tabs
 
@@ -32,8 +32,40 @@ test "a wrong stride costs the full price, and ends the game" {
     "86,000 francs",
     "Bisi had only turquoise ripples. The twin was under Fatou’s counter.",
     "What you’d heard had already ruled Bisi out.",
+    "Zuzu says: The twin can’t be at Bisi, by exit 1. Suppose that Bisi had the twin. Then in exit 1, with scarlet suns, she’d have cried out as you passed Bisi. But she was silent there.",
+    "Ama, Dede, Efua, Fatou, Gifty, Hawa, Ife, Jojo, Kemi or Lami could still have had the twin.",
   ]
   expect tab.count(css(".scene button, .saluting")) == 0
+}
+
+test "after a guess, the verdict names the stalls that were still possible" {
+  tab = open_noon()
+  rehearse(tab, "violet fans", past_fatou)
+  stride_to(tab, "Fatou")
+  expect tab.texts(css(".reasoning, .evidence, .suspects")) == [
+    "It was a lucky guess, since 10 stalls could still have had it.",
+    "Ama, Dede, Efua, Fatou, Gifty, Hawa, Ife, Jojo, Kemi or Lami could still have had the twin.",
+  ]
+}
+
+test "a fair guess needs no evidence" {
+  tab = open_dusk_seven()
+  stride_to(tab, "Bisi")
+  expect tab.texts(css(".reasoning, .evidence, .suspects")) == [
+    "It was a fair guess, since 3 stalls could still have had it.",
+    "Bisi, Coco or Hawa could still have had the twin.",
+  ]
+}
+
+test "a stall that was ruled out gets her reasons about the twin, whichever bolt is chosen" {
+  tab = open_dusk_seven()
+  tab.click("Work on indigo suns")
+  stride_to(tab, "Mansa")
+  wait(5s)
+  expect tab.texts(css(".price, .evidence")) == [
+    "132,000 francs",
+    "Zuzu says: The twin can’t be at Mansa, by exits 1 and 2. Suppose that Mansa had the twin. Exit 1’s cry would need indigo suns at Bisi or Coco. Exit 2’s cry would need indigo suns at Hawa, since she’d been silent at Lami. So indigo suns would have to be at Bisi or Coco, and also at Hawa. But no bolt can be in two places.",
+  ]
 }
 
 test "a finished market can be shared, left for the next, or played again" {
