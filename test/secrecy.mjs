@@ -109,6 +109,16 @@ async function play({ rival, exits }) {
   }
 
   await click(document.querySelector(".notebook button").textContent)
+  const labels = part => [...document.querySelectorAll(`${part} button`)].map(it => it.ariaLabel)
+  for (const bolt of labels(".bolts")) {
+    await click(bolt)
+    await click(labels(".stall-buttons")[0])
+    for (const i of labels(".stall-buttons").keys()) {
+      await click("Ask about a stall")
+      await click(`#stall-button-${i}`)
+    }
+  }
+
   for (const name of ["Ask your niece", "I know who has the twin"]) await click(name)
   await click(`Suspect ${rival}`)
   await click(`Stride to ${rival}`, () => false)
@@ -134,6 +144,7 @@ await withChromium(prepare, async run => {
     }
 
     assert(one.moments.some(moment => moment.notes.length > 0), "nothing was heard")
+    assert(one.moments.some(moment => moment.markup.includes("can’t be at")), "nothing was asked")
     assert.equal(one.verdict, "She salutes you as an equal")
     assert.equal(other.verdict, "She keeps her crown")
     console.log(`${pair.markets.join(" and ")} are alike at ${one.moments.length} moments`)

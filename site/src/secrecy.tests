@@ -2,6 +2,7 @@
 // that look and sound alike are played side by side, and have to be drawn alike until they're
 // unveiled.
 import test_tabs { BrowserTab, css, open_tab, wait }
+import ./steps { ask_about, zuzu_says }
 
 with test_tabs
 
@@ -103,6 +104,8 @@ test "two markets that sound alike are drawn alike, until the stride has been wa
   }
 
   expect one.texts(css(".heard")).map(line => line.starts_with("Let you go")) == [true, false]
+  click_both(one, other, ["Ask about a stall", "Ask about {pair.rival}"])
+  expect_same_page(one, other)
   click_both(one, other, ["Ask your niece"])
   expect_same_page(one, other)
   click_both(one, other, ["I know who has the twin", "Suspect {pair.rival}"])
@@ -112,4 +115,8 @@ test "two markets that sound alike are drawn alike, until the stride has been wa
 
   wait(10s)
   expect one.is_visible("She salutes you as an equal") and other.is_visible("She keeps her crown")
+
+  // The bolts now show, but your niece still goes only by what was heard.
+  for tab in [one, other] { ask_about(tab, pair.rival) }
+  expect zuzu_says(one) == zuzu_says(other) and zuzu_says(one).starts_with("The twin could be")
 }

@@ -1,7 +1,7 @@
 import test_tabs { BrowserTab, becomes_true, css, open_blank_tab, open_tab, wait }
 import ../steps {
-  ask_about, crosses, open_dusk_seven, open_noon, past_fatou, rehearse, set_off, stalls_with,
-  stride_to, traced, zuzu_says,
+  ask_about, crosses, open_dusk_seven, open_noon, open_saved, past_fatou, rehearse, set_off,
+  stalls_with, stride_to, traced, zuzu_says,
 }
 
 with test_tabs
@@ -189,6 +189,18 @@ test "another tab's chalk, advice and questions leave her answer, but not its st
   expect finding(one) == ["The twin could be at Ama."]
   other.click("Wash the square and replay")
   expect finding(one).is_empty()
+}
+
+test "an answer and a verdict about dusk's last stall don't follow you to a smaller square" {
+  tab = open_saved("/#morning-2027")
+  stride_to(tab, "Ama")
+  tab.visit("/#dusk-2027")
+  tab.click(css(".bolts button:nth-child(3)"))
+  ask_about(tab, "Mansa")
+  tab.click("Ask about a stall")
+  tab.click("Morning")
+  expect finding(tab).is_empty() and tab.is_enabled("Ask about a stall")
+  expect tab.texts(css(".evidence strong")) == ["The twin can’t be at Ama, by exit 1."]
 }
 
 test "a question leaves your suspect alone" {
