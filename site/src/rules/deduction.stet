@@ -1,5 +1,5 @@
 // What follows from the gossip and the exits so far. Nothing here is given the hidden bolts.
-import ./market { Gossip }
+import ./market { Gossip, Market }
 import ./plan { Stall }
 import ./prints { Print }
 import ./queen { Exit, first_call }
@@ -14,7 +14,46 @@ pub type Hiding { pub readonly stalls: List<Stall> }
 
 pub fn Hiding.twin(self) -> Stall { @stalls[0] }
 
+// Each bolt is at a stall of its own.
+pub spec fn Hiding.is_placing(self, bolt_count: Int, stall_count: Int) -> Bool {
+  @stalls.size == bolt_count
+    and (every stall in @stalls { 0 <= stall < stall_count })
+    and every later in 0..@stalls.size {
+      every earlier in 0..later { @stalls[earlier] != @stalls[later] }
+    }
+}
+
+// The brief's rule, with `bolts` at these stalls.
+pub spec fn Hiding.is_threat(self, bolts: [Print], exit: Exit, avenue: Int) -> Bool {
+  stops = exit.route.stops
+  gap = exit.route.square.plan().gap(stops[avenue], stops[avenue + 1]) else return false
+  any i in 0..bolts.size {
+    (@stalls[i] == gap.one or @stalls[i] == gap.other)
+      and (bolts[i].dye == exit.cloth.dye or bolts[i].motif == exit.cloth.motif)
+  }
+}
+
+// With `bolts` at these stalls, the exit would have gone just as it did.
+pub spec fn Hiding.fits(self, bolts: [Print], exit: Exit) -> Bool {
+  (if exit.call is some(avenue) { @is_threat(bolts, exit, avenue) })
+    and every avenue in 0..(exit.call else (exit.route.stops.size - 1)) {
+      not @is_threat(bolts, exit, avenue)
+    }
+}
+
+// A placing of all the telling bolts that fits each of these exits.
+pub spec fn Hiding.is_possible(self, gossip: Gossip, exits: [Exit]) -> Bool {
+  @is_placing(threats(gossip).size, gossip.stock.size)
+    and every exit in exits { @fits(threats(gossip), exit) }
+}
+
 pub fn Hiding.feared_stalls(self, threats: [Print], cloth: Print) -> List<Stall> {
+  require threats.size == @stalls.size
+  claim every stall: Stall {
+    result.has(stall)
+      == any i in 0..threats.size { @stalls[i] == stall and threats[i].resembles(cloth) }
+  }
+
   var feared = List<Stall>()
   for i, threat in threats {
     if threat.resembles(cloth) { feared.push(@stalls[i]) }
@@ -32,11 +71,19 @@ pub fn threats(gossip: Gossip) -> List<Print> {
 // Every hiding in which she would have called just when she did, in the order of the twin's stall
 // and then of each look-alike's.
 pub fn possible_hidings(gossip: Gossip, exits: [Exit]) -> List<Hiding> {
+  claim every hiding: Hiding { result.has(hiding) == hiding.is_possible(gossip, exits) }
+
   bolts = threats(gossip)
   fitting(all_hidings(bolts.size, gossip.stock.size), bolts, exits)
 }
 
 pub fn fitting(take hidings: List<Hiding>, bolts: [Print], exits: [Exit]) -> List<Hiding> {
+  require hidings.all(hiding => hiding.stalls.size == bolts.size)
+  claim every hiding: Hiding {
+    result.has(hiding)
+      == ((old hidings).has(hiding) and every exit in exits { hiding.fits(bolts, exit) })
+  }
+
   for exit in exits {
     gaps = exit.route.gaps()
     hidings.retain(hiding => {
@@ -55,13 +102,85 @@ pub fn suspects(gossip: Gossip, exits: [Exit]) -> List<Stall> {
 }
 
 fn all_hidings(bolt_count: Int, stall_count: Int) -> List<Hiding> {
+  require bolt_count >= 0
+  claim every hiding in result { hiding.is_placing(bolt_count, stall_count) }
+  claim every hiding: Hiding {
+    if hiding.is_placing(bolt_count, stall_count) { result.has(hiding) }
+  }
+
   if bolt_count == 0 { return [Hiding { stalls: [] }] }
+  partials = all_hidings(bolt_count - 1, stall_count)
   var hidings = List<Hiding>()
-  for partial in all_hidings(bolt_count - 1, stall_count) {
+  for at, partial in partials {
+    invariant every hiding in hidings { hiding.is_placing(bolt_count, stall_count) }
+    invariant every hiding: Hiding {
+      if hiding.is_placing(bolt_count, stall_count) and partials[..at].has(hiding.but_last()) {
+        hidings.has(hiding)
+      }
+    }
+
+    spec before = hidings
     for stall in 0..stall_count {
+      invariant every hiding in hidings { hiding.is_placing(bolt_count, stall_count) }
+      invariant every hiding in before { hidings.has(hiding) }
+      invariant every hiding: Hiding {
+        if hiding.is_placing(bolt_count, stall_count)
+            and hiding.but_last() == partial
+            and hiding.stalls[bolt_count - 1] < stall {
+          hidings.has(hiding)
+        }
+      }
+
       if not partial.stalls.has(stall) { hidings.push(Hiding { stalls: partial.stalls + [stall] }) }
     }
   }
 
+  prove every hiding: Hiding {
+    if hiding.is_placing(bolt_count, stall_count) {
+      hiding.but_last().is_placing(bolt_count - 1, stall_count) and partials.has(hiding.but_last())
+    }
+  }
+
   hidings
+}
+
+spec fn Hiding.but_last(self) -> Hiding { Hiding { stalls: @stalls[..@stalls.size - 1] } }
+
+// Where the telling bolts really are.
+pub spec fn truth(market: Market) -> Hiding {
+  Hiding { stalls: threats(market.gossip).map(bolt => market.bolts.find(bolt) else -1) }
+}
+
+pub proof fn the_truth_is_possible(market: Market, exits: [Exit]) {
+  require every exit in exits {
+    exit.is_honest(market.bolts) and market.gossip.cloths.has(exit.cloth)
+  }
+
+  claim truth(market).is_possible(market.gossip, exits)
+  claim every i, bolt in threats(market.gossip) {
+    every stall, hidden in market.bolts { (hidden == bolt) == (truth(market).stalls[i] == stall) }
+  }
+
+  spec bolts = threats(market.gossip)
+  spec stalls = truth(market).stalls
+  permutation_distinct(market.bolts, market.gossip.stock, bolt => bolt)
+  prove bolts.all_distinct(bolt => bolt)
+  prove every i, bolt in bolts {
+    0 <= stalls[i] < market.bolts.size and market.bolts[stalls[i]] == bolt
+  } by {
+    prove market.gossip.stock.has(bolt) and market.bolts.has(bolt)
+  }
+
+  prove every exit in exits { truth(market).fits(bolts, exit) } by {
+    prove every hidden in market.bolts {
+      if hidden.resembles(exit.cloth) { bolts.has(hidden) }
+    } by {
+      prove market.gossip.stock.has(hidden) and exit.cloth.resembles(hidden)
+    }
+
+    prove every avenue in 0..exit.route.stops.size - 1 {
+      truth(market).is_threat(bolts, exit, avenue)
+        == queen.is_threat(exit.route, avenue, market.bolts, exit.cloth)
+    }
+  }
 }

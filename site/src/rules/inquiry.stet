@@ -1,5 +1,6 @@
 // Whether a stall could hide a telling bolt. Nothing here is given the hidden bolts, or the chalk.
 import ./deduction { Hiding, Telling }
+import ./game { Game }
 import ./market { Gossip }
 import ./plan { Stall }
 import ./prints { Print }
@@ -9,21 +10,101 @@ import ./subsets
 // The evidence is a list of exits, by their positions.
 pub type Answer = could(placing: Hiding) | must(placing: Hiding) | cannot(evidence: List<Int>)
 
+// No placing with this bolt at this stall fits all of these exits.
+spec fn is_ruled_out(gossip: Gossip, exits: [Exit], bolt: Telling, stall: Stall) -> Bool {
+  every hiding: Hiding {
+    not (hiding.is_possible(gossip, exits) and hiding.stalls[bolt] == stall)
+  }
+}
+
 pub fn answer(gossip: Gossip, exits: [Exit], bolt: Telling, stall: Stall) -> Answer {
+  require 0 <= bolt < deduction.threats(gossip).size
+  claim (result is :cannot(_)) == is_ruled_out(gossip, exits, bolt, stall)
+  claim if result is :could(placing) | :must(placing) {
+    placing.is_possible(gossip, exits) and placing.stalls[bolt] == stall
+  }
+
+  claim if result is not :cannot(_) {
+    (result is :must(_))
+      == every other: Stall { other == stall or is_ruled_out(gossip, exits, bolt, other) }
+  }
+
+  claim if result is :cannot(evidence) { is_evidence(evidence, gossip, exits, bolt, stall) }
+
   hidings = deduction.possible_hidings(gossip, exits)
   first = hidings.first_where(it => it.stalls[bolt] == stall)
     else return :cannot(evidence_against(gossip, exits, bolt, stall))
+  prove every it in hidings { not is_ruled_out(gossip, exits, bolt, it.stalls[bolt]) }
   if hidings.all(it => it.stalls[bolt] == stall) { :must(first) } else { :could(first) }
 }
 
+// The harm would be to send the player away from where a bolt really is, or surely to the wrong
+// stall.
+pub proof fn an_answer_never_misleads(played: Game, bolt: Telling, stall: Stall) {
+  spec bolts = deduction.threats(played.market.gossip)
+
+  require 0 <= bolt < bolts.size and 0 <= stall < played.market.bolts.size
+
+  spec is_there = played.market.bolts[stall] == bolts[bolt]
+  claim if answer(played.market.gossip, played.exits, bolt, stall) returns answered {
+    if is_there { answered is not :cannot(_) } else { answered is not :must(_) }
+  }
+
+  deduction.the_truth_is_possible(played.market, played.exits)
+  prove not is_ruled_out(
+    played.market.gossip,
+    played.exits,
+    bolt,
+    deduction.truth(played.market).stalls[bolt],
+  )
+}
+
+// These exits rule the bolt out by themselves. If there are several, no fewer would.
+spec fn is_evidence(
+  picks: [Int],
+  gossip: Gossip,
+  exits: [Exit],
+  bolt: Telling,
+  stall: Stall,
+) -> Bool {
+  subsets.is_subset(picks, 0, exits.size)
+    and is_ruled_out(gossip, picks.map(i => exits[i]), bolt, stall)
+    and every fewer: List<Int> {
+      if subsets.is_subset(fewer, 0, exits.size) and 0 < fewer.size < picks.size {
+        not is_ruled_out(gossip, fewer.map(i => exits[i]), bolt, stall)
+      }
+    }
+}
+
 fn evidence_against(gossip: Gossip, exits: [Exit], bolt: Telling, stall: Stall) -> List<Int> {
+  require 0 <= bolt < deduction.threats(gossip).size
+  claim is_evidence(result, gossip, exits, bolt, stall)
+
   bolts = deduction.threats(gossip)
   if exits.find_where(exit => clears(exit, bolts[bolt], stall)) is some(index) { return [index] }
 
   supposed = deduction.possible_hidings(gossip, []).filter(it => it.stalls[bolt] == stall)
-  subsets.smallest_first(exits.size).first_where(
-    picks => deduction.fitting(copy supposed, bolts, picks.map(i => exits[i])).is_empty()
-  ) else panic("all the exits together rule it out")
+  prove every it: Hiding {
+    supposed.has(it) == (it.is_placing(bolts.size, gossip.stock.size) and it.stalls[bolt] == stall)
+  }
+
+  choices = subsets.smallest_first(exits.size)
+  for at, picks in choices {
+    invariant every tried in choices[..at] {
+      not is_ruled_out(gossip, tried.map(i => exits[i]), bolt, stall)
+    }
+
+    picked = picks.map(i => exits[i])
+    left = deduction.fitting(copy supposed, bolts, picked)
+    prove every it: Hiding {
+      left.has(it) == (it.is_possible(gossip, picked) and it.stalls[bolt] == stall)
+    }
+
+    if left.is_empty() { return picks }
+    prove left[0].is_possible(gossip, picked) and left[0].stalls[bolt] == stall
+  }
+
+  panic("all the exits together rule it out")
 }
 
 // Whether her silence at this stall shows that it hasn't got this bolt.
