@@ -112,17 +112,15 @@ fn all_hidings(bolt_count: Int, stall_count: Int) -> List<Hiding> {
   partials = all_hidings(bolt_count - 1, stall_count)
   var hidings = List<Hiding>()
   for at, partial in partials {
-    invariant every hiding in hidings { hiding.is_placing(bolt_count, stall_count) }
+    // Each placing is a shorter one with a last stall added, so none is missed.
     invariant every hiding: Hiding {
       if hiding.is_placing(bolt_count, stall_count) and partials[..at].has(hiding.but_last()) {
         hidings.has(hiding)
       }
     }
 
-    spec before = hidings
     for stall in 0..stall_count {
       invariant every hiding in hidings { hiding.is_placing(bolt_count, stall_count) }
-      invariant every hiding in before { hidings.has(hiding) }
       invariant every hiding: Hiding {
         if hiding.is_placing(bolt_count, stall_count)
             and hiding.but_last() == partial

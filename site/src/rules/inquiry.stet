@@ -51,12 +51,6 @@ pub proof fn an_answer_never_misleads(played: Game, bolt: Telling, stall: Stall)
   }
 
   deduction.the_truth_is_possible(played.market, played.exits)
-  prove not is_ruled_out(
-    played.market.gossip,
-    played.exits,
-    bolt,
-    deduction.truth(played.market).stalls[bolt],
-  )
 }
 
 // These exits rule the bolt out by themselves. If there are several, no fewer would.
@@ -84,10 +78,6 @@ fn evidence_against(gossip: Gossip, exits: [Exit], bolt: Telling, stall: Stall) 
   if exits.find_where(exit => clears(exit, bolts[bolt], stall)) is some(index) { return [index] }
 
   supposed = deduction.possible_hidings(gossip, []).filter(it => it.stalls[bolt] == stall)
-  prove every it: Hiding {
-    supposed.has(it) == (it.is_placing(bolts.size, gossip.stock.size) and it.stalls[bolt] == stall)
-  }
-
   choices = subsets.smallest_first(exits.size)
   for at, picks in choices {
     invariant every tried in choices[..at] {

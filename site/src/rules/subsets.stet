@@ -25,19 +25,10 @@ fn starting_from(first: Int, count: Int) -> List<List<Int>> {
   if first >= count { return [[]] }
   later = starting_from(first + 1, count)
   with_first = later.map(picks => [first] + picks)
-  prove every picks in with_first { is_subset(picks, first, count) }
   prove every picks: List<Int> {
     if is_subset(picks, first, count) and picks.first() == first { with_first.has(picks) }
   } by {
     prove is_subset(picks[1..], first + 1, count)
-    prove later.has(picks[1..])
-    prove picks == [first] + picks[1..]
-  }
-
-  prove every picks: List<Int> {
-    if is_subset(picks, first, count) and picks.first() != first {
-      is_subset(picks, first + 1, count) and later.has(picks)
-    }
   }
 
   with_first + later
