@@ -13,11 +13,17 @@ The *telling bolts* are the twin and then its look-alikes. Choose one to **work 
 
 If you're stuck, **ask your niece,** Zuzu. She knows only what you do. She replaces the twin's chalk with what really follows, and draws an exit to try.
 
-Or **ask about a stall,** at any time but during a walk, and she says whether it could hide the bolt that you're working on. That costs nothing, and she never looks at your chalk.
+Or **ask about a stall,** at any time but during a walk, and she says whether it could hide the bolt that you're working on. That costs nothing, and her answer never goes by your chalk.
 
 - If it could, she gives the first placing of the telling bolts, by rivals' names, that fits every exit. If no other stall could, she says that it *must* be there.
 - If it couldn't, she names her evidence and explains it. That's the earliest exit whose silence at that stall rules the bolt out. Failing that, it's the fewest exits that rule it out by themselves, and the earliest of those that tie.
 - While her answer stands, the stall is marked and her evidence is picked out. It goes when you dismiss it, choose another bolt, pick out an entry, ask for advice or leave the market, or when the exits or the stride change in any tab.
+
+Turn on **Check my chalk,** and she rings in red each wrong cross that she finds, for every telling bolt. A cross is *wrong* if that stall does hide that bolt. She still knows only what you do, so she finds one just when the exits that you've seen to the end show that the bolt *must* be there. A cross with no ring may yet be wrong.
+
+- A line under the switch names the ringed crosses, the twin's first, or says that there are none. A screen reader is told when it changes. The rings and the line follow the game, whichever tab changes it.
+- Checking is free, and changes nothing else. An answer of hers that stands is left alone, and her answers and advice still ignore your chalk.
+- The switch belongs to one tab. It isn't saved, and is off whenever a market opens. From the stride on, there's no switch, ring or line.
 
 After a guess, the verdict names the stalls that could still have had the twin. If yours had been ruled out, it gives her evidence and explanation too. You can still ask, and she answers as she would have just before the stride.
 
@@ -34,6 +40,8 @@ A market is *played* while it has an exit, a stride or any bolt's chalk. The bro
 The brief left these open, so they were decided here. Each rival hides one bolt, and everyone knows the list of them. A route can't meet itself. The outer avenues have a stall on only one side, so she never calls there. A lucky guess halves the price too, though the verdict says that it was luck.
 
 So were these, about asking. Each press of "Ask about a stall" is for one question, and "Never mind" or Escape backs out. You can ask while you're choosing a suspect, and keep the suspect. Her answer takes the place of an entry that you'd picked out, even if she names no exit. A stride to a stall that was ruled out counts as a guess, so its verdict names the possible stalls too. Washing the square opens the market afresh, with the twin chosen.
+
+And these, about checking. She doesn't ring a wrong cross that the exits leave in doubt, since you could then cross out every stall and be shown the twin without an exit. The switch can be used during a walk or a question, and while you're choosing a suspect.
 
 ## Its rules, and how they're checked
 
