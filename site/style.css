@@ -14,6 +14,7 @@
   --faded-ink: #6b503c;
   --rule: #dcc7a3;
   --clay: #a8401c;
+  --red-chalk: #d0001a;
   --background: var(--paper);
   --foreground: var(--ink);
   --card: var(--cream);

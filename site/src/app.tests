@@ -122,7 +122,7 @@ test "in a narrow window, Shift+Tab brings a cloth out from under the square" {
   tab.resize(390, 700)
   rehearse(tab, "violet fans", past_fatou)
   tab.focus(css(".notebook button"))
-  for _ in 0..7 { tab.press("shift+tab") }
+  for _ in 0..8 { tab.press("shift+tab") }
   expect not tab.bounding_box(css(".cloth:focus")).overlaps(tab.bounding_box(css(".stage")))
 }
 
@@ -135,7 +135,7 @@ test "every control in the panel is in sight when Tab reaches it, from either di
   tab.click("Leave by Kola Gate")
   tab.focus(css(".notebook li:last-child button"))
   for key in ["shift+tab", "tab"] {
-    for _ in 1..tab.count(css(".panel button:enabled")) {
+    for _ in 1..tab.count(css(".panel :enabled")) {
       tab.press(key)
       box = tab.bounding_box(css(".panel :focus"))
       expect not box.overlaps(tab.bounding_box(css(".stage")))

@@ -3,7 +3,7 @@ import ./art/trail { Trail }
 import ./ledger
 import ./names
 import ./rules/advice
-import ./rules/chalk { Chalk }
+import ./rules/chalk { Chalk, Cross }
 import ./rules/deduction { Telling, twin }
 import ./rules/game { Game }
 import ./rules/inquiry
@@ -11,6 +11,7 @@ import ./rules/market { Market, Seed }
 import ./rules/plan { Junction, Stall }
 import ./rules/prints { Print }
 import ./rules/route { Route }
+import ./rules/slips
 import ./rules/squares { Square }
 import ./rules/visit { Visit }
 import ./walk
@@ -30,6 +31,9 @@ pub var chosen: Telling = twin
 
 // What the player has crossed out, rightly or not.
 pub var chalked = Chalk([])
+
+// Whether your niece is looking the chalk over.
+pub var is_checking = false
 
 // The suspects that your niece has named, for as long as her advice stands.
 pub var whisper: List<Stall>? = none
@@ -58,6 +62,8 @@ pub live exits = @current.exits[..@current.exits.size - (if @is_storming { 1 } e
 
 pub live answer = @asked.map(stall => inquiry.answer(@gossip, @exits, @chosen, stall))
 
+pub live ringed: List<Cross> = if @is_checking { slips.found(@gossip, @exits, @chalked) } else { [] }
+
 // The exits whose dye is picked out from the others, if any is.
 pub live picked_out: List<Int> = match (@answer, @spotlight) {
   (some(:cannot(evidence)), _) => evidence
@@ -83,6 +89,7 @@ fn resume(saved: Visit) {
 fn clear_choices() {
   @held = @gossip.finest()
   @spotlight = none
+  @is_checking = false
   leave_questions()
   stop_choosing()
   clear_route()
@@ -175,6 +182,8 @@ pub fn toggle_chalk(stall: Stall) {
   @chalked.toggle(@chosen, stall)
   save()
 }
+
+pub fn set_checking(is_on: Bool) { @is_checking = is_on }
 
 pub fn begin_asking() { @is_asking = true }
 pub fn stop_asking() { @is_asking = false }

@@ -126,3 +126,22 @@ pub fn open_dusk_seven() -> BrowserTab {
 
   tab
 }
+
+// After these, the twin must be at Fatou, and emerald fans at Jojo.
+pub fn open_after_three_exits() -> BrowserTab {
+  tab = open_noon()
+  for (cloth, steps) in three_exits { rehearse(tab, cloth, steps) }
+  tab
+}
+
+pub const three_exits: List<(Text, List<Text>)> = [
+  ("emerald fish", [
+    "Go round the outside of Bisi", "Pass between Ama and Bisi", "Pass between Efua and Fatou",
+    "Pass between Efua and Ife", "Leave by Kola Gate",
+  ]),
+  ("emerald fish", [
+    "Go round the outside of Coco", "Pass between Coco and Dede", "Pass between Gifty and Hawa",
+    "Pass between Kemi and Lami", "Leave by River Gate",
+  ]),
+  ("violet fans", past_fatou),
+]

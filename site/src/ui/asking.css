@@ -1,4 +1,5 @@
-.buttons { flex-wrap: nowrap; align-items: center; margin-top: 0.4rem; }
+.buttons { align-items: center; margin-top: 0.4rem; }
+.invitation { width: 50%; }
 .invitation + button { flex: none; }
 p { margin: 0; font-size: 0.92rem; line-height: 1.2; }
 .answer { display: flex; align-items: start; justify-content: space-between; margin-top: 0.5rem; border: 1px solid var(--rule); border-radius: 10px; outline: none; background: var(--cream); }

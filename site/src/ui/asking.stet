@@ -6,6 +6,7 @@ import ../rules/plan { Stall }
 import ../rules/reasons { Spot }
 import ../walk
 import ../zuzu
+import ./checking { CheckLine, CheckSwitch }
 
 pub view Asking() {
   <div class="buttons">
@@ -17,7 +18,9 @@ pub view Asking() {
     } else {
       <button id="ask" disabled={walk.is_under_way} on.click={begin()}>"Ask about a stall"</button>
     }
+    if not play.current.is_over() { <CheckSwitch/> }
   </div>
+  if not play.current.is_over() { <CheckLine/> }
   if (play.asked, play.answer) is (some(stall), some(answered)) {
     <Reply stall={stall} answered={answered}/>
   }
