@@ -1,6 +1,7 @@
 // Steps and questions that the page tests share.
-import test_tabs { BrowserTab, css, open_blank_tab, open_tab, wait }
+import test_tabs { BoundingBox, BrowserTab, css, open_blank_tab, open_tab, wait }
 import ./names
+import ./rules/vector { Vector }
 
 pub fn open_noon() -> BrowserTab {
   tab = open_tab("/#noon-1")
@@ -48,6 +49,11 @@ pub fn place_of(tab: BrowserTab, target: Str) -> (Int, Int) {
     .filter_map(word => (try word.to_float()).floor().to_int())
   (numbers[0], numbers[1])
 }
+
+pub fn middle(box: BoundingBox) -> Vector { Vector(box.x + box.width / 2.0, box.y + box.height / 2.0) }
+
+// How far a ring's stroke reaches from its middle, in the picture's units.
+pub const ring_reach = 30.0
 
 // A corner of the noon square, in pixels from the top left of the picture.
 pub fn pixel(tab: BrowserTab, x: Int, y: Int) -> (F64, F64) {

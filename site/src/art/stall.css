@@ -26,7 +26,10 @@
 .chalk path { fill: none; stroke: var(--faded-ink); stroke-width: 7; }
 .dust { stroke: var(--cream); stroke-width: 12; }
 .arms { stroke: color-mix(in srgb, var(--dye) 75%, var(--ink)); stroke-width: 7; }
-.lookalike circle { fill: var(--dye); }
+.lookalike > circle { fill: var(--dye); }
+.ring { fill: none; }
+.ring .edges { stroke: var(--cream); stroke-width: 10; }
+.ring .red { stroke: var(--red-chalk); stroke-width: 6.5; }
 .asked rect { fill: none; stroke: var(--ink); stroke-width: 5; }
 .asked circle { fill: var(--ink); }
 .asked text { fill: var(--cream); font-size: 25px; font-weight: 700; text-anchor: middle; }

@@ -64,23 +64,30 @@ view Seller() {
   <path class="features" d="M-4 -14h1M3 -14h1M-2 -9q2 1.5 4 0"/>
 }
 
-pub view ChalkCross() {
+pub view ChalkCross(is_ringed: Bool) {
   <g class="chalk">
     <rect x="-62" y="-70" width="124" height="110" rx="26"/>
     <path d="M-34 -56Q-4 -30 34 2M32 -58Q0 -24 -32 3"/>
+    if is_ringed { <g transform="translate(0 -27.5)"><Ring/></g> }
   </g>
 }
 
 const arms = "M-17 -17L17 17M17 -17L-17 17"
 
 // A note of a silence is a square with one stroke over it, so this is round, with two behind it.
-pub view LookalikeCross(print: Print) {
+pub view LookalikeCross(print: Print, is_ringed: Bool = false) {
   <g class="lookalike dye-{print.dye.name}" data-print={print.name()}>
     <path class="dust" d={arms}/>
     <path class="arms" d={arms}/>
+    if is_ringed { <Ring/> }
     <circle r="13.5"/>
     <Emblem motif={print.motif}/>
   </g>
+}
+
+// Its pale edges set it apart from a scarlet cross, and from a red roof.
+view Ring() {
+  <g class="ring"><circle class="edges" r="25"/><circle class="red" r="25"/></g>
 }
 
 pub view AskedMark() {

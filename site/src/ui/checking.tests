@@ -1,7 +1,8 @@
 import test_tabs { BrowserTab, css, open_blank_tab, role, wait }
+import ../names
 import ../steps {
-  ask_about, crosses, open_after_three_exits, open_noon, rehearse, set_off, stride_to, three_exits,
-  traced, zuzu_says,
+  middle, ring_reach, stalls_with, ask_about, crosses, open_after_three_exits, open_noon, rehearse,
+  set_off, stride_to, three_exits, traced, zuzu_says,
 }
 
 with test_tabs
@@ -12,11 +13,29 @@ const twin_at_fatou = "Look again at the twin at Fatou."
 
 fn line(tab: BrowserTab) -> List<Text> { tab.texts(css("[role=status] > .check-line")) }
 
-fn expect_on(tab: BrowserTab, said: Str) { expect tab.is_checked(check) and line(tab) == [said] }
+// The crosses that are drawn with a ring, such as "the twin at Ama".
+fn rings(tab: BrowserTab) -> List<Text> {
+  stalls_with(tab, ".ring").map(stall => {
+    cross = css("#stall-{stall} :is(.chalk, .lookalike):has(.ring)")
+    "{tab.attribute(cross, "data-print") else "the twin"} at {names.rival(stall)}"
+  })
+}
 
-fn expect_off(tab: BrowserTab) { expect not tab.is_checked(check) and line(tab).is_empty() }
+// The line says this, and just the crosses that it names are ringed.
+fn expect_on(tab: BrowserTab, said: Str) {
+  expect tab.is_checked(check) and line(tab) == [said]
+  listed = said.strip_prefix("Look again at ")?.strip_suffix(".")?.replace(" and ", ", ")
+  named = if listed is some(all) { all.split_text(", ").list().map(it => "{it}") } else { [] }
+  expect rings(tab).sorted() == named.sorted()
+}
 
-fn expect_gone(tab: BrowserTab) { expect not tab.is_visible(check) and line(tab).is_empty() }
+fn expect_off(tab: BrowserTab) {
+  expect not tab.is_checked(check) and line(tab).is_empty() and rings(tab).is_empty()
+}
+
+fn expect_gone(tab: BrowserTab) {
+  expect not tab.is_visible(check) and line(tab).is_empty() and rings(tab).is_empty()
+}
 
 fn click_all(tab: BrowserTab, targets: [Text]) {
   for target in targets { tab.click(target) }
@@ -182,4 +201,21 @@ test "on a phone, the switch is beside the asking button, and a tap turns it on"
   expect label.x >= button.x + button.width and label.y < button.y + button.height
   expect tab.bounding_box(css(".check-line")).y >= label.y + label.height
   expect not tab.overflows_horizontally(css("html"))
+}
+
+test "on a phone, a ring is drawn about its own cross, in the room that's left for it" {
+  set_time_limit(120s)
+  tab = open_after_three_exits()
+  hear_of_kemi(tab)
+  click_all(tab, ["Work on the twin", "Chalk out Fatou", check])
+  tab.resize(390, 800)
+  unit = tab.bounding_box(css(".scene")).width / 1100.0
+  for cross in ["#stall-5 .chalk > path", "#stall-10 .lookalike > circle"] {
+    at = middle(tab.bounding_box(css(cross)))
+    ring = tab.bounding_box(css("{cross.cut(' ').0} .ring"))
+    expect middle(ring).distance_to(at) < 0.1
+
+    // A box leaves out the width of a stroke, which is 5 units on each side of a ring.
+    expect (ring.width / 2.0 / unit + 5.0 - ring_reach).abs() < 0.1
+  }
 }

@@ -9,6 +9,7 @@ import ../art/walker { Figure, Walker }
 import ../art/wash { Endings, Findings, Stain, Wash }
 import ../art/watercolor { Sheet }
 import ../play
+import ../rules/chalk { Cross }
 import ../rules/deduction { Telling, twin }
 import ../rules/plan { Stall }
 import ../walk
@@ -83,17 +84,18 @@ view Stalls() {
 view Crosses(stall: Stall) {
   for bolt, print in play.telling_bolts key bolt {
     if not play.chalked.has(bolt, stall) { continue }
+    is_ringed = play.ringed.has(Cross { bolt, stall })
     if bolt == twin {
-      <ChalkCross/>
+      <ChalkCross is_ringed={is_ringed}/>
     } else {
-      <g transform={on_roof(bolt)}><LookalikeCross print={print}/></g>
+      <g transform={on_roof(bolt)}><LookalikeCross print={print} is_ringed={is_ringed}/></g>
     }
   }
 }
 
 // Each look-alike has its own end of the roof. In the morning, a dot comes close above some stalls.
 fn on_roof(bolt: Telling) -> Text {
-  "translate({if bolt == 1 { -44 } else { 44 }} {if play.square == :morning { -30 } else { -43 }})"
+  "translate({if bolt == 1 { -44 } else { 44 }} {if play.square == :morning { -28 } else { -43 }})"
 }
 
 fn at_stall(i: Int) -> Text { shapes.moved_to(play.square.plan().center_of(i)) }

@@ -5,11 +5,14 @@ import ../rules/helpers { random_game }
 import ../rules/squares { Square }
 import ../rules/vector { Vector }
 import ../rules/visit { Visit }
-import ../steps { open_noon, open_with_save, past_fatou, rehearse, stride_to }
+import ../steps { middle, open_noon, open_with_save, past_fatou, rehearse, ring_reach, stride_to }
 
 with test_tabs
 
-fn middle(box: BoundingBox) -> Vector { Vector(box.x + box.width / 2.0, box.y + box.height / 2.0) }
+fn distance(at: Vector, box: BoundingBox) -> F64 {
+  nearest = Vector(at.x.clamp(box.x, box.x + box.width), at.y.clamp(box.y, box.y + box.height))
+  nearest.distance_to(at)
+}
 
 // Each exit's number is in the picture with nothing painted over it, and neither a mark nor you
 // touch a stall's name or notes. Nor does a mark touch a dot.
@@ -91,18 +94,30 @@ fn expect_chalk_to_cover_nothing(tab: BrowserTab) {
     (width, height) = (box.width + 2.0 * stroke, box.height + 2.0 * stroke)
     cross = BoundingBox { x: box.x - stroke, y: box.y - stroke, width, height }
     expect writing.filter(it => it.overlaps(cross)) == [box]
-    for dot in dots {
-      at = middle(dot)
-      nearest = Vector(at.x.clamp(cross.x, cross.x + width), at.y.clamp(cross.y, cross.y + height))
-      expect nearest.distance_to(at) > 0.3 * dot.width
-    }
+    for dot in dots { expect distance(middle(dot), cross) > 0.3 * dot.width }
+  }
+}
+
+// A game has three rings at most, so this checks that there's room for one about every cross.
+// checking.tests shows that a ring is about its cross's middle, and reaches no farther than this.
+fn expect_room_for_rings(tab: BrowserTab) {
+  reach = ring_reach * tab.bounding_box(css(".scene")).width / 1100.0
+  writing = tab.bounding_boxes(css(".booth .name, .scene .finding, .ending text"))
+  dots = if tab.count(css(".waymark")) > 0 { tab.bounding_boxes(css(".waymark")) } else { [] }
+  for at in tab.bounding_boxes(css(".chalk > path, .lookalike > circle")).map(middle) {
+    expect writing.filter(box => distance(at, box) <= reach) == []
+    expect dots.filter(dot => middle(dot).distance_to(at) <= reach + 0.3 * dot.width) == []
   }
 }
 
 // The picture's lettering is larger up to a width of 600. A low window is much quicker to paint.
 fn expect_all_readable(games: List<Visit>) {
   tab = open_with_save(
-    json.encode(games.map(it => Visit { ..it, lookalike_chalk: all_crosses })),
+    json.encode(games.map(it => Visit {
+      ..it,
+      chalked: it.square.plan().stalls(),
+      lookalike_chalk: all_crosses,
+    })),
     "/",
   )
   for game in games {
@@ -112,6 +127,7 @@ fn expect_all_readable(games: List<Visit>) {
       tab.resize(width, 100)
       expect_readable(tab, game.moves.size)
       expect_chalk_to_cover_nothing(tab)
+      expect_room_for_rings(tab)
     }
   }
 }
