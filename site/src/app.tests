@@ -89,12 +89,13 @@ test "reading the rules leaves a half-traced route alone" {
   expect tab.count(css("dialog")) == 0 and traced(tab) == [(2, 0), (2, 1)]
 }
 
-test "the rules explain the look-alikes' chalk, and asking" {
+test "the rules explain the look-alikes' chalk, asking and checking" {
   tab = open_noon()
   tab.click("How to play")
   expect tab.attribute(css("dialog .lookalike"), "data-print") == "emerald fans"
   expect tab.has_text(css("dialog"), "Your chalk for a look-alike, such as emerald fans.")
   expect tab.has_text(css("dialog"), "Press “Ask about a stall”, and then a stall.")
+  expect tab.has_text(css("dialog"), "Turn on “Check my chalk”, and Zuzu rings in red")
 }
 
 test "sound is off until it's asked for, and then stays on" {

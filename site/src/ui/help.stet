@@ -70,6 +70,10 @@ view Questions() {
     <strong>"Ask your niece why. "</strong>
     "Press “Ask about a stall”, and then a stall. Zuzu says whether it could hide the bolt that you’re working on, and shows how it could or why it can’t. She goes by your exits and never by your chalk. Asking is free, even after your stride."
   </p>
+  <p>
+    <strong>"Let her look your chalk over. "</strong>
+    "Turn on “Check my chalk”, and Zuzu rings in red any cross at a stall where your exits show that the bolt must be. It’s free, but she knows only what you do, so a cross with no ring may still be wrong."
+  </p>
 }
 
 view Sample(finding: Finding) {
