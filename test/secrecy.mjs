@@ -75,9 +75,10 @@ async function stalls() {
 // Gives all that's drawn and played after each click and each frame, until the verdict.
 async function play({ rival, exits }) {
   const moments = []
-  const button = name => name.startsWith("#")
+  const button = name => /^[#[]/.test(name)
     ? document.querySelector(name)
     : [...document.querySelectorAll("button")].find(it => (it.ariaLabel ?? it.textContent) === name)
+  const labels = part => [...document.querySelectorAll(`${part} button`)].map(it => it.ariaLabel)
 
   // The skyline and the harmless bolts' prints are public, and do differ between the seeds.
   function record(step) {
@@ -102,6 +103,16 @@ async function play({ rival, exits }) {
   await opened()
   record("opening")
   for (const name of ["Sound", "How to play", "To market", `Chalk out ${rival}`]) await click(name)
+
+  // Every bolt is crossed out everywhere, so some crosses are wrong, and in different places.
+  await click("[role=switch]")
+  for (const bolt of labels(".bolts").reverse()) {
+    await click(bolt)
+    for (const stall of document.querySelectorAll(".stall-buttons [aria-pressed=false]")) {
+      await click(`#${stall.id}`)
+    }
+  }
+
   for (const [cloth, steps] of exits) {
     await click(`Pick up ${cloth}`)
     for (const step of steps) await click(`#junction-${step}`)
@@ -109,7 +120,6 @@ async function play({ rival, exits }) {
   }
 
   await click(document.querySelector(".notebook button").textContent)
-  const labels = part => [...document.querySelectorAll(`${part} button`)].map(it => it.ariaLabel)
   for (const bolt of labels(".bolts")) {
     await click(bolt)
     await click(labels(".stall-buttons")[0])
@@ -145,6 +155,7 @@ await withChromium(prepare, async run => {
 
     assert(one.moments.some(moment => moment.notes.length > 0), "nothing was heard")
     assert(one.moments.some(moment => moment.markup.includes("can’t be at")), "nothing was asked")
+    assert(one.moments.some(moment => moment.markup.includes("is ringed")), "nothing was checked")
     assert.equal(one.verdict, "She salutes you as an equal")
     assert.equal(other.verdict, "She keeps her crown")
     console.log(`${pair.markets.join(" and ")} are alike at ${one.moments.length} moments`)
