@@ -62,7 +62,11 @@ pub live exits = @current.exits[..@current.exits.size - (if @is_storming { 1 } e
 
 pub live answer = @asked.map(stall => inquiry.answer(@gossip, @exits, @chosen, stall))
 
-pub live ringed: List<Cross> = if @is_checking { slips.found(@gossip, @exits, @chalked) } else { [] }
+pub live ringed: List<Cross> = if @is_checking {
+  slips.found(@gossip, @exits, @chalked)
+} else {
+  []
+}
 
 // The exits whose dye is picked out from the others, if any is.
 pub live picked_out: List<Int> = match (@answer, @spotlight) {

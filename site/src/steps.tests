@@ -50,7 +50,9 @@ pub fn place_of(tab: BrowserTab, target: Str) -> (Int, Int) {
   (numbers[0], numbers[1])
 }
 
-pub fn middle(box: BoundingBox) -> Vector { Vector(box.x + box.width / 2.0, box.y + box.height / 2.0) }
+pub fn middle(box: BoundingBox) -> Vector {
+  Vector(box.x + box.width / 2.0, box.y + box.height / 2.0)
+}
 
 // How far a ring's stroke reaches from its middle, in the picture's units.
 pub const ring_reach = 30.0
@@ -141,13 +143,19 @@ pub fn open_after_three_exits() -> BrowserTab {
 }
 
 pub const three_exits: List<(Text, List<Text>)> = [
-  ("emerald fish", [
-    "Go round the outside of Bisi", "Pass between Ama and Bisi", "Pass between Efua and Fatou",
-    "Pass between Efua and Ife", "Leave by Kola Gate",
-  ]),
-  ("emerald fish", [
-    "Go round the outside of Coco", "Pass between Coco and Dede", "Pass between Gifty and Hawa",
-    "Pass between Kemi and Lami", "Leave by River Gate",
-  ]),
+  (
+    "emerald fish",
+    [
+      "Go round the outside of Bisi", "Pass between Ama and Bisi", "Pass between Efua and Fatou",
+      "Pass between Efua and Ife", "Leave by Kola Gate",
+    ],
+  ),
+  (
+    "emerald fish",
+    [
+      "Go round the outside of Coco", "Pass between Coco and Dede", "Pass between Gifty and Hawa",
+      "Pass between Kemi and Lami", "Leave by River Gate",
+    ],
+  ),
   ("violet fans", past_fatou),
 ]

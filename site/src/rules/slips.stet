@@ -1,20 +1,54 @@
 // The wrong crosses that your niece can find. She isn't given the hidden bolts, or else chalking
 // out every stall would show where they are.
 import ./chalk { Chalk, Cross }
-import ./deduction
+import ./deduction { Hiding }
+import ./game { Game }
 import ./market { Gossip }
 import ./queen { Exit }
 
+// Some placing fits all of these exits, and each that does has the bolt at the cross's stall.
+spec fn is_shown_wrong(cross: Cross, gossip: Gossip, exits: [Exit]) -> Bool {
+  0 <= cross.bolt < deduction.threats(gossip).size
+    and (any hiding: Hiding { hiding.is_possible(gossip, exits) })
+    and every hiding: Hiding {
+      if hiding.is_possible(gossip, exits) { hiding.stalls[cross.bolt] == cross.stall }
+    }
+}
+
 // The crosses at a stall where the bolt must be, with the twin's first and then each look-alike's.
 pub fn found(gossip: Gossip, exits: [Exit], drawn: Chalk) -> List<Cross> {
+  claim every cross: Cross {
+    result.has(cross) == (drawn.crosses.has(cross) and is_shown_wrong(cross, gossip, exits))
+  }
+
+  claim every i in 1..result.size { result[i - 1].bolt < result[i].bolt }
+
   hidings = deduction.possible_hidings(gossip, exits)
   first = hidings.first() else return []
   var slips = List<Cross>()
   for bolt, stall in first.stalls {
+    invariant every cross: Cross {
+      slips.has(cross)
+        == (cross.bolt < bolt and drawn.crosses.has(cross) and is_shown_wrong(cross, gossip, exits))
+    }
+
     if drawn.has(bolt, stall) and hidings.all(it => it.stalls[bolt] == stall) {
       slips.push(Cross { bolt, stall })
     }
   }
 
   slips
+}
+
+// The harm would be a ring that sent the player to a stall that hasn't got the bolt. During a walk,
+// she has heard only the earlier exits.
+pub proof fn a_ring_never_misleads(played: Game, heard: Int, drawn: Chalk) {
+  require 0 <= heard <= played.exits.size
+
+  spec bolts = deduction.threats(played.market.gossip)
+  claim if found(played.market.gossip, played.exits[..heard], drawn) returns ringed {
+    every cross in ringed { played.market.bolts[cross.stall] == bolts[cross.bolt] }
+  }
+
+  deduction.the_truth_is_possible(played.market, played.exits[..heard])
 }
