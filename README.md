@@ -57,6 +57,7 @@ These are **proved,** in site/src/rules:
 - **The stride.** There's one, to any stall of the square, and it leaves the exits and the bolts as they were. The price is exactly halved if that stall has her finest print, and is otherwise unchanged. Before the stride, the game isn't won and unveils no bolts.
 - **Chalk.** Crossing a bolt out at a stall, or rubbing that cross away, changes no other cross. Replacing the twin's chalk changes no look-alike's. A game is made ready for saving with just the crosses that it has.
 - **Zuzu's answer about a stall.** She says that a bolt can't be there exactly when no placing of the telling bolts that has it there fits every exit. Otherwise her placing has it there and fits every exit, and she says *must* exactly when every other stall is ruled out. Her evidence rules the bolt out by itself, and if it's several exits, no smaller number of them would. In any game, she never rules out the stall that really has the bolt, and never says *must* of another.
+- **The crosses that Zuzu finds.** She finds a cross exactly when you've drawn it, some placing fits every exit, and each placing that does has that bolt at that stall. She lists each once, in the order of the bolts. In any game, and after any number of its exits, each one that she finds is at the stall that really has the bolt. Ringing and naming them is only tested.
 - **What's remembered.** Saving a market that's unplayed, or just as it was saved before, keeps every other played market as it was. One is dropped only when another takes their number past 200, and it's the one that was left longest ago.
 
 **Where the proofs stop.** They take the plan's word for where the avenues and gates are and which stalls an avenue runs between, and the squares' table for how many exits are allowed. They don't cover the test of whether a route has reached a gate, the list of suspects, the niece's advice, which placing or evidence she picks when several would do, her explanations, the search that turns a tap into a route, which moves a save keeps, how a save is read or when it's written, or anything that the page draws or says. They're about calls that return, so they don't rule out a panic.
@@ -73,12 +74,13 @@ These are **only tested:**
 - **Which placing or evidence Zuzu picks.** After generated exits, her answers about a bolt at every stall are compared with a model that deals out whole markets. The ticket's cases are read back from the page.
 - **Her explanations.** In generated games, and in eight with rare kinds of reasoning, each step is checked against every placing. The steps have to leave no way out, and to use just the exits that she names. Her wording is checked on an example of each kind.
 - **When her answer goes,** what's picked out while it stands, and asking by keyboard and by touch.
+- **Checking your chalk.** The ticket's cases are read back from the page, both the rings and the line. So are the switch's keys and touch, when it goes off, that a walk's outcome isn't used before its end, and that checking changes no chalk, exit, cloth, route, answer or price. A ring's color was checked only by eye, and the line's announcement only by its `status` role.
 - **A tap on a dot** is accepted exactly when some way to a gate passes it, and takes the shortest. That's compared with a list of all the ways out, from every route of up to six avenues and from generated longer ones.
 - **Another tab leaves your cloth, route and suspect alone,** while they can be used. A second tab does each pair of six things, and the first is checked after each.
 - **Controls aren't hidden.** Her greetings and protests cover none, at four widths. The panel's controls are in sight when Tab reaches them, in four windows.
 - **The notebook, the stalls' notes and the dye** are read back from the page for eleven exits across the three squares. The trail's end is also checked for every avenue on which she can cry, in each direction and each exit's lane.
-- **Every exit's number can be read** while you stand by the queen, and no mark touches a stall's name, its notes or a dot. That's measured in Chromium at two widths, with a game's exits all ending at each avenue and gate in turn, and for 24 mixed games. In the same games, with both look-alikes crossed out everywhere, no such cross touches a name, a note, a number or a dot.
-- **The page gives nothing else away.** In each square, two markets that sound alike but hide their bolts differently are played side by side. Until the stride has been walked, they have to show the same words and labels. test/secrecy.mjs also compares their whole markup, with every attribute and inline style, and each note that's played, after every click and frame, and asks Zuzu about every telling bolt at every stall. That leaves out only the skyline and the harmless bolts' prints, which differ between seeds. Another test checks that a bolt's place on the public list says nothing of its stall. Zuzu is given only that list and the exits, even after the stride. Anyone who runs the code can still work the deal out from the seed.
+- **Every exit's number can be read** while you stand by the queen, and no mark touches a stall's name, its notes or a dot. That's measured in Chromium at two widths, with a game's exits all ending at each avenue and gate in turn, and for 24 mixed games. In the same games, with both look-alikes crossed out everywhere, no such cross touches a name, a note, a number or a dot. Nor would a ring about any bolt's cross at any stall.
+- **The page gives nothing else away.** In each square, two markets that sound alike but hide their bolts differently are played side by side. Until the stride has been walked, they have to show the same words and labels. test/secrecy.mjs also compares their whole markup, with every attribute and inline style, and each note that's played, after every click and frame, and asks Zuzu about every telling bolt at every stall. It plays with all of those crossed out, and "Check my chalk" on. That leaves out only the skyline and the harmless bolts' prints, which differ between seeds. Another test checks that a bolt's place on the public list says nothing of its stall. Zuzu is given only that list and the exits, even after the stride, and your chalk when she checks it. Anyone who runs the code can still work the deal out from the seed.
 - **Her tune** is played once for each cry, as she cries. It isn't played when she lets you go, and with sound off nothing is.
 - **A damaged entry costs no other.** Generated JSON is put among three saved games, which have to be kept. That each square keeps its last market is tested on generated visits near the limit.
 - **Links and saved games keep their meaning.** The page opens a fixed saved game in each square, from site/src/saves.json. Other tests pin every junction's number, and the deals of 502 seeds in each square. The deal uses only random calls that Stet keeps the same between releases.
@@ -101,4 +103,4 @@ The page uses Stet's look, icons, dialog and toasts. It leaves these parts:
 - tabs, since the squares are addresses that Back returns to, and not panels;
 - data_table, since the notebook is at most five sentences in a fixed order;
 - zoomable, since a drag on the square traces a route;
-- tooltips, since the few icon buttons need only a `title`, and shortcuts, since the only keys are Tab, Enter and Escape.
+- tooltips, since the few icon buttons need only a `title`, and shortcuts, since the only keys are Tab, Enter, Space and Escape.
