@@ -47,20 +47,26 @@ And these, about checking. She doesn't ring a wrong cross that the exits leave i
 
 These are **proved,** in site/src/rules:
 
-- **Her calls.** She calls at the first avenue of your route that runs between two stalls of which either hides your cloth's color or motif. If there's none, she's silent.
+- **The queen's calls.** She calls at the first avenue of your route that runs between two stalls of which either hides your cloth's color or motif. If there's none, she's silent.
 - **Her cries.** Two stalls are named exactly when she cried. They're the two that you were between, and at least one of them hides that color or motif.
 - **The notes.** A stall gets a note of silence exactly when you passed between it and another before any cry, and then it has neither that color nor that motif. It gets a note of a cry exactly when she named it and that exit hadn't already cleared it, so a named stall that's to blame always gets one.
 - **The deal.** For every seed, each stall hides a different bolt, they're exactly those on the public list, and exactly one is the twin. Which bolts resemble which cloths depends on the square alone.
-- **One seed stands for all.** If two markets in a square have their lists' first three bolts at the same stalls, then the twin is at the same stall in both, and the same route with the matching cloth gets the same call.
+- **One seed stands for all.** Only the first three bolts on the public list matter. Two markets in one square that hide those at the same stalls have the twin at the same stall, and sound alike: the same route, with the cloth from the same place on her table, gets the same call.
 - **Routes.** A route starts at the queen, keeps to the avenues, and never comes to a junction twice. Any step that keeps to that is lawful.
 - **Exits.** An exit is accepted exactly when it has one of her cloths and reaches a gate of this square, you have an exit left, and you haven't made your stride. It leaves the earlier exits and the hidden bolts as they were.
 - **The stride.** There's one, to any stall of the square, and it leaves the exits and the bolts as they were. The price is exactly halved if that stall has her finest print, and is otherwise unchanged. Before the stride, the game isn't won and unveils no bolts.
-- **Chalk.** Crossing a bolt out at a stall, or rubbing that cross away, changes no other cross. Replacing the twin's chalk changes no look-alike's. A game is made ready for saving with just the crosses that it has.
-- **Zuzu's answer about a stall.** She says that a bolt can't be there exactly when no placing of the telling bolts that has it there fits every exit. Otherwise her placing has it there and fits every exit, and she says *must* exactly when every other stall is ruled out. Her evidence rules the bolt out by itself, and if it's several exits, no smaller number of them would. In any game, she never rules out the stall that really has the bolt, and never says *must* of another.
-- **The crosses that Zuzu finds.** She finds a cross exactly when you've drawn it, some placing fits every exit, and each placing that does has that bolt at that stall. She lists each once, in the order of the bolts. In any game, and after any number of its exits, each one that she finds is at the stall that really has the bolt. Ringing and naming them is only tested.
-- **What's remembered.** Saving a market that's unplayed, or just as it was saved before, keeps every other played market as it was. One is dropped only when another takes their number past 200, and it's the one that was left longest ago.
+- **Chalk.** Drawing a cross, or rubbing it away, changes no other cross. Replacing the twin's chalk changes no look-alike's. What's handed over to be saved has all your crosses, and no others.
+- **Zuzu's answer about a stall.** She never rules out the stall that really has the bolt, and never says *must* of another. She says *can't* exactly when no placing with the bolt there fits your exits, and *must* exactly when every other stall is ruled out. (A *placing* gives each telling bolt a stall of its own. It *fits* if every exit would have gone just as it did.)
+- **What she backs it with.** A placing that she gives has the bolt at that stall, and fits. The exits that she names rule the bolt out by themselves, and if she names several, no fewer would.
+- **The crosses that Zuzu finds.** She finds a cross of yours exactly when the exits show that the bolt must be at that stall. So each one that she finds is really wrong, but she misses a wrong one that the exits leave in doubt. She lists each once, in the order of the bolts.
+- **What's remembered.** A played market is dropped only when another takes their number past 200, and it's the one that you opened or played in longest ago. Apart from that, saving one market leaves every other played one as it was.
 
-**Where the proofs stop.** They take the plan's word for where the avenues and gates are and which stalls an avenue runs between, and the squares' table for how many exits are allowed. They don't cover the test of whether a route has reached a gate, the list of suspects, the niece's advice, which placing or evidence she picks when several would do, her explanations, the search that turns a tap into a route, which moves a save keeps, how a save is read or when it's written, or anything that the page draws or says. They're about calls that return, so they don't rule out a panic.
+**Where the proofs stop.** They don't rule out a panic, and they don't cover these:
+
+- **The page.** That's all that it draws and says, including the notes, the rings and Zuzu's words. It's also which cloth, route, exits and chalk it gives the rules, and how a tap becomes a route.
+- **Saves and tabs.** That's which moves a save keeps, when it's written, how it's read, and whether a tab keeps up with another.
+- **The squares.** The proofs take on trust where the avenues and gates are, which stalls an avenue runs between, whether a route has reached a gate, and how many exits are allowed.
+- **The rest of Zuzu's help.** That's her advice, her explanations, and which placing or evidence she picks when several would do. It's also the list of suspects, from which she chalks and the verdict judges your luck, and that the telling bolt that she calls "the twin" is the right one.
 
 These are **checked by the compiler.** No code outside rules/ can read a market's hidden bolts. Outside that folder, only play.stet may make an exit or a stride, replay a save or ask for the unveiled bolts, so a view can't try its luck in a copy of the game. Nor can the page call a function that's added to market.stet, unless package.stet is changed to allow it.
 
@@ -68,7 +74,7 @@ These are **checked at run time.** A market's number has to be from 1 to 999999,
 
 These are **only tested:**
 
-- **Every market can be solved within its exits, without luck.** In each square, a test plays the niece's advice against every placing of the first seed's first three bolts: 336 deals in the morning, 1,320 at noon and 1,716 at dusk. Each has to end with just one possible stall. The proof above carries those solutions over to every seed. That the niece herself takes the same course for other seeds is tested on 40 whole games in each square. The promise is from the start of a market, so exits of your own can still leave you guessing, even with her help.
+- **Every market can be solved within its exits, without luck.** In each square, a test plays the niece's advice against every placing of the first seed's first three bolts: 336 deals in the morning, 1,320 at noon and 1,716 at dusk. Each has to end with just one possible stall. The proof of "One seed stands for all" carries those solutions over to every seed. That the niece herself takes the same course for other seeds is tested on 40 whole games in each square. The promise is from the start of a market, so exits of your own can still leave you guessing, even with her help.
 - **Which stalls an avenue runs between.** Every avenue of every square is checked against the blocks that are drawn on either side of it, against a list written by hand, and against the bunting on the page.
 - **The deduction** behind the niece and the verdict gives exactly the stalls that could have the twin. After generated exits, it's compared with a search of every deal.
 - **Which placing or evidence Zuzu picks.** After generated exits, her answers about a bolt at every stall are compared with a model that deals out whole markets. The ticket's cases are read back from the page.
