@@ -267,3 +267,46 @@ test "a route goes with the last exit, and a cloth and a suspect with the stride
     )
   )
 }
+
+// A browser has no lock on its storage, so a tab may go by what was saved a moment ago. This opens
+// one in a browser of its own, with a copy of what's saved now.
+fn open_lagging(tab: BrowserTab) -> BrowserTab {
+  lagging = open_blank_tab(browser: "lagging")
+  for key, text in storage_of(tab) { lagging.store(:local, key, text) }
+  lagging
+}
+
+fn storage_of(tab: BrowserTab) -> Map<Text, Text?> {
+  Map.of(tab.stored_keys(:local), key => (key, tab.stored(:local, key)))
+}
+
+// Whatever the lagging tab saves in these steps arrives after all that the other has saved.
+fn save_late(lagging: BrowserTab, tab: BrowserTab, steps: fn()) {
+  before = storage_of(lagging)
+  steps()
+  for key, text in storage_of(lagging) {
+    if before.get(key) != some(text) { tab.store(:local, key, text) }
+  }
+}
+
+test "an exit and a cross that are made while another tab loads are kept" {
+  tab = open_tab("/#noon-6")
+  open_tab("/#dusk-1").close()
+  lagging = open_lagging(tab)
+  tab.click("Chalk out Ama")
+  for step in [
+    "Pass between Bisi and Coco", "Pass between Fatou and Gifty", "Pass between Fatou and Jojo",
+    "Pass between Ife and Jojo", "Leave by Drum Gate", "An outrage! Storm off", "Hurry",
+  ] {
+    tab.click(step)
+  }
+
+  address = each("/#morning-1", "/#noon-6")
+  save_late(lagging, tab, () => lagging.visit(address))
+  wait(2s)
+  for _ in 0..2 {
+    expect tab.texts(css(".heard")) == ["Cried between Bisi and Coco."]
+    expect tab.is_visible("4 exits left") and stalls_with(tab, ".chalk") == [0]
+    tab.reload()
+  }
+}
