@@ -2,6 +2,7 @@ import site
 import widgets/toasts
 import ./art/cloth { Pattern }
 import ./art/watercolor { Filters }
+import ./ledger
 import ./play
 import ./sound { Balafon, WebAudio }
 import ./ui/asking
@@ -16,6 +17,12 @@ import ./ui/stride { Stride }
 import ./ui/verdict { Verdict }
 
 const config = site.Config { base: "./" }
+
+// A tab may not have heard of another's latest move, and would undo it by saving the games as it
+// knows them. So they're saved only when the player makes a move here.
+claim never uses ledger.record except [
+  play.storm_off, play.stride, play.toggle_chalk, play.take_advice, play.start_over,
+]
 
 with Balafon = WebAudio {}
 

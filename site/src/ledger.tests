@@ -310,3 +310,55 @@ test "an exit and a cross that are made while another tab loads are kept" {
     tab.reload()
   }
 }
+
+table Progress | steps: List<Text> {
+  exit         | ["Leave by Kola Gate", "An outrage! Storm off", "Hurry"]
+  stride       | ["I know who has the twin", "Suspect Ama", "Stride to Ama"]
+  cross        | ["Chalk out Bisi"]
+  wash         | ["Wash the square and replay"]
+}
+
+// These are the ways to use a tab without making a move.
+type Browsing = open(Square, is_played: Bool) | bare_address | reload | look_away | look_around
+
+fn browse(tab: BrowserTab, way: Browsing) {
+  match way {
+    :open(square, is_played) => tab.visit("/#{square.name}-{if is_played { 2027 } else { 1 }}")
+    :bare_address => tab.visit("/")
+    :reload => tab.reload()
+    :look_away => {
+      tab.hide()
+      tab.show()
+    }
+    :look_around => {
+      steps.ask_about(tab, "Ama")
+      for step in ["Dusk", "Morning"] { tab.click(step) }
+    }
+  }
+}
+
+fn game_on(tab: BrowserTab) -> List<Text> {
+  tab.texts(css(".heard, .verdict h2")) + steps.crosses(tab)
+}
+
+test "no move is undone by a tab that makes none, however late it is to hear of it" (
+  progress: Progress,
+  ways: [Browsing; 3],
+) {
+  set_time_limit(120s)
+  tab = steps.open_saved(if progress == :wash { "/#noon-2027" } else { "/#noon-1" })
+  lagging = open_lagging(tab)
+  before = game_on(tab)
+  for step in progress.steps { tab.click(step) }
+  if progress == :stride { wait(5s) }
+  played = game_on(tab)
+  expect played != before
+  save_late(lagging, tab, () => {
+    lagging.visit("/")
+    for way in ways { browse(lagging, way) }
+  })
+
+  expect game_on(tab) == played
+  tab.reload()
+  expect game_on(tab) == played
+}
