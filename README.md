@@ -37,6 +37,8 @@ A market's number is its seed, and its address, such as `#noon-12`, gives a frie
 
 A market is *played* while it has an exit, a stride or any bolt's chalk. The browser remembers those for the 200 played markets that you opened most recently, and its tabs share them. A market that's only opened pushes none out, and a saved entry that can't be read costs only its own market. The bare address leads to the market that you last opened, and another square's button to that square's last, played or not. The cloth in your hand and a route that you haven't walked belong to one tab, and go when you reload or leave the market. So does the bolt that you're working on, which starts as the twin. Chalk in an old save is the twin's. Sound is off until you turn it on.
 
+Only a move saves the games, so a tab that just opens or reloads a market never undoes anything. A *move* is an exit, a stride, a change of chalk or a wash. If two tabs both make one at the same instant, even in different markets, one may win and the other be lost.
+
 The brief left these open, so they were decided here. Each rival hides one bolt, and everyone knows the list of them. A route can't meet itself. The outer avenues have a stall on only one side, so she never calls there. A lucky guess halves the price too, though the verdict says that it was luck.
 
 So were these, about asking. Each press of "Ask about a stall" is for one question, and "Never mind" or Escape backs out. You can ask while you're choosing a suspect, and keep the suspect. Her answer takes the place of an entry that you'd picked out, even if she names no exit. A stride to a stall that was ruled out counts as a guess, so its verdict names the possible stalls too. Washing the square opens the market afresh, with the twin chosen.

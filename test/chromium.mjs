@@ -32,8 +32,8 @@ function connect(chromium) {
   })
 }
 
-// `work` is given `run(market, act, argument)`, which opens a market with nothing saved and returns
-// what `act` does there. `prepare` runs in each page before the page's own script.
+// `work` is given `inProfile(use)`, which makes a browser profile with nothing saved, and gives `use`
+// a function that opens a blank tab in it. `prepare` runs in each page before the page's own script.
 export async function withChromium(prepare, work) {
   const server = createServer(serve).listen(0, "127.0.0.1")
   await once(server, "listening")
@@ -46,27 +46,40 @@ export async function withChromium(prepare, work) {
   const chromium = spawn(process.env.CHROME_PATH ?? "chromium", flags, { stdio })
   const ended = once(chromium, "exit")
   const call = connect(chromium)
+  const site = `http://127.0.0.1:${server.address().port}/index.html`
 
-  async function run(market, act, argument) {
-    const context = await call("Target.createBrowserContext")
+  async function openTab(context) {
     const target = await call("Target.createTarget", { url: "about:blank", ...context })
     const { sessionId } = await call("Target.attachToTarget", { ...target, flatten: true })
-    const inPage = (method, params) => call(method, params, sessionId)
-    await inPage("Page.enable")
-    await inPage("Page.addScriptToEvaluateOnNewDocument", { source: `(${prepare})()` })
-    const url = `http://127.0.0.1:${server.address().port}/index.html#${market}`
-    await inPage("Page.navigate", { url })
-    const { result, exceptionDetails } = await inPage("Runtime.evaluate", {
-      expression: `(${act})(${JSON.stringify(argument)})`, awaitPromise: true, returnByValue: true,
-    })
+    const send = (method, params) => call(method, params, sessionId)
+    await send("Page.enable")
+    await send("Page.addScriptToEvaluateOnNewDocument", { source: `(${prepare})()` })
+    return {
+      send,
+      visit: market => send("Page.navigate", { url: `${site}#${market}` }),
+      close: () => call("Target.closeTarget", target),
 
+      // Returns what `act` does in the page.
+      async run(act, argument) {
+        const { result, exceptionDetails } = await send("Runtime.evaluate", {
+          expression: `(${act})(${JSON.stringify(argument)})`, awaitPromise: true, returnByValue: true,
+        })
+
+        if (exceptionDetails) throw new Error(result.description)
+        return result.value
+      },
+    }
+  }
+
+  async function inProfile(use) {
+    const context = await call("Target.createBrowserContext")
+    const result = await use(() => openTab(context))
     await call("Target.disposeBrowserContext", context)
-    if (exceptionDetails) throw new Error(`${market}: ${result.description}`)
-    return result.value
+    return result
   }
 
   try {
-    await Promise.race([work(run), ended.then(() => { throw new Error("Chromium ended early") })])
+    await Promise.race([work(inProfile), ended.then(() => { throw new Error("Chromium ended early") })])
   } finally {
     chromium.kill()
     await ended

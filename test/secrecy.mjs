@@ -142,7 +142,13 @@ function expectSameMarkup(one, other, where) {
   assert.fail(`${where}, one market has\n  ${tags[at]}\nand the other\n  ${otherTags[at]}`)
 }
 
-await withChromium(prepare, async run => {
+await withChromium(prepare, async inProfile => {
+  const run = (market, act, argument) => inProfile(async openTab => {
+    const tab = await openTab()
+    await tab.visit(market)
+    return tab.run(act, argument)
+  })
+
   for (const pair of lookalikes) {
     const one = await run(pair.markets[0], play, pair)
     const other = await run(pair.markets[1], play, pair)

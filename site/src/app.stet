@@ -21,7 +21,11 @@ const config = site.Config { base: "./" }
 // A tab may not have heard of another's latest move, and would undo it by saving the games as it
 // knows them. So they're saved only when the player makes a move here.
 claim never uses ledger.record except [
-  play.storm_off, play.stride, play.toggle_chalk, play.take_advice, play.start_over,
+  play.storm_off,
+  play.stride,
+  play.toggle_chalk,
+  play.take_advice,
+  play.start_over,
 ]
 
 with Balafon = WebAudio {}

@@ -2,10 +2,11 @@
 import storage
 import ./rules/history
 import ./rules/market { Seed }
+import ./rules/openings { Opening }
 import ./rules/squares { Square }
 import ./rules/visit { Visit }
 
-// The latest is last.
+// The games as of the last move, with the latest last.
 live visits = storage.slot(
   "visits",
   List<Visit>(),
@@ -13,20 +14,34 @@ live visits = storage.slot(
   on.outside_change: @outside_changes += 1,
 )
 
-// This counts the times that another tab has saved something.
+live opened_since = storage.slot("opened", List<Opening>())
+
+// This counts the times that another tab has saved a move.
 pub var outside_changes = 0
 
 pub fn find(square: Square, seed: Seed) -> Visit? {
   @visits.value.last_where(it => it.is_to(square, seed) and not it.is_forgotten)
 }
 
-pub fn latest_square() -> Square { @visits.value.last()?.square else :morning }
-
-pub fn latest_seed(square: Square) -> Seed {
-  @visits.value.last_where(it => it.square == square)?.seed else 1
+pub fn latest_square() -> Square {
+  @opened_since.value.last()?.square else @visits.value.last()?.square else :morning
 }
 
-pub fn record(latest: Visit) { @visits.change(all => all = history.after(all, latest)) }
+pub fn latest_seed(square: Square) -> Seed {
+  @opened_since.value.last_where(it => it.square == square)?.seed
+    else @visits.value.last_where(it => it.square == square)?.seed
+    else 1
+}
+
+pub fn note_opening(square: Square, seed: Seed) {
+  @opened_since.set(openings.after(@opened_since.value, Opening { square, seed }, @visits.value))
+}
+
+pub fn record(latest: Visit) {
+  since = @opened_since.value
+  @visits.change(all => all = history.after(openings.merged(since, all), latest))
+  if not @visits.has_failed { @opened_since.set([]) }
+}
 
 // The first market in this square that hasn't been played to its end, counting on from `first`.
 pub fn first_unfinished(square: Square, first: Seed) -> Seed {

@@ -150,13 +150,17 @@ test "whatever else is in the list, and wherever, each game that can be read is 
     entries.insert(Int(place) % (entries.size + 1), damage.entry.replace("?", sample.tree().json()))
   }
 
-  kept = stored(open_with(entries, "/#morning-1"))
+  tab = open_with(entries, "/#morning-1")
+  tab.click("Chalk out Ama")
+  kept = stored(tab)
   expect json.decode<List<Visit>>(steps.saved).all(game => kept.has(game))
 }
 
 test "a save that isn't a list starts afresh" {
   tab = steps.open_with_save(each("", "7", `"noon"`, `{"square":"noon","seed":3}`), "/")
-  expect tab.address() == "/#morning-1" and stored(tab) == [Visit { square: :morning, seed: 1 }]
+  expect tab.address() == "/#morning-1"
+  tab.click("Chalk out Ama")
+  expect stored(tab) == [Visit { square: :morning, seed: 1, chalked: [0] }]
 }
 
 fn finished_noon(seed: Int) -> Text { `{"square": "noon", "accused": 0, "seed": ` + "{seed}}" }
@@ -187,7 +191,9 @@ test "markets that are only opened push none out, and are still where you come b
 test "a square's last market, once forgotten, is still its button's and stays in its own tab" {
   games: List<Text> = [saved_games()[0]] + List.filled_by(199, i => finished_noon(i + 1))
   one = open_with(games, "/#morning-2027")
-  one.store(:local, "visits", "[{games.join(",")}]")
+
+  // It's as if the others had all been opened since.
+  one.store(:local, "opened", none)
   other = open_tab("/#dusk-1")
   for step in ["Chalk out Ama", "Chalk out Ama"] { other.click(step) }
   expect one.count(css(".heard")) == 3
@@ -284,8 +290,9 @@ fn storage_of(tab: BrowserTab) -> Map<Text, Text?> {
 fn save_late(lagging: BrowserTab, tab: BrowserTab, steps: fn()) {
   before = storage_of(lagging)
   steps()
-  for key, text in storage_of(lagging) {
-    if before.get(key) != some(text) { tab.store(:local, key, text) }
+  for key in before.keys() + lagging.stored_keys(:local) {
+    text = lagging.stored(:local, key)
+    if text != (before.get(key) else none) { tab.store(:local, key, text) }
   }
 }
 
@@ -341,11 +348,9 @@ fn game_on(tab: BrowserTab) -> List<Text> {
   tab.texts(css(".heard, .verdict h2")) + steps.crosses(tab)
 }
 
-test "no move is undone by a tab that makes none, however late it is to hear of it" (
-  progress: Progress,
-  ways: [Browsing; 3],
-) {
+test "no move is undone by a tab that makes none, however late it is to hear of it" {
   set_time_limit(120s)
+  progress = Progress.all[each(0..Progress.all.size)]
   tab = steps.open_saved(if progress == :wash { "/#noon-2027" } else { "/#noon-1" })
   lagging = open_lagging(tab)
   before = game_on(tab)
@@ -353,12 +358,13 @@ test "no move is undone by a tab that makes none, however late it is to hear of 
   if progress == :stride { wait(5s) }
   played = game_on(tab)
   expect played != before
-  save_late(lagging, tab, () => {
-    lagging.visit("/")
-    for way in ways { browse(lagging, way) }
-  })
+  var ways: List<Browsing> = [:bare_address, :reload, :look_away, :look_around]
+  for square in Square.all { ways += [:open(square, true), :open(square, false)] }
+  for way in ways {
+    save_late(lagging, tab, () => browse(lagging, way))
+    expect game_on(tab) == played
+  }
 
-  expect game_on(tab) == played
   tab.reload()
   expect game_on(tab) == played
 }

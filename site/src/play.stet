@@ -77,9 +77,13 @@ pub live picked_out: List<Int> = match (@answer, @spotlight) {
 
 pub fn enter(square: Square, seed: Seed) {
   resume(ledger.find(square, seed) else Visit { square, seed })
+  ledger.note_opening(square, seed)
 }
 
-pub fn start_over() { resume(Visit { square: @square, seed: @seed }) }
+pub fn start_over() {
+  resume(Visit { square: @square, seed: @seed })
+  save()
+}
 
 fn resume(saved: Visit) {
   walk.return_to_queen()
@@ -87,7 +91,6 @@ fn resume(saved: Visit) {
   @chalked = saved.chalk()
   @chosen = twin
   clear_choices()
-  save()
 }
 
 fn clear_choices() {

@@ -1,0 +1,43 @@
+import ./history
+
+// With so few seeds, steps often come back to a market.
+type FewSeeds = Int where 1 <= it <= 4
+type Step { square: Square, seed: FewSeeds, is_move: Bool }
+
+test "near the limit, an opening that's noted apart counts as if it had been saved at once" (
+  steps: List<Step>,
+) {
+  var visits = List.filled_by(199, i => {
+    Visit { square: if i == 0 { :dusk } else { :noon }, seed: i + 1, chalked: [0] }
+  })
+
+  var at_once = copy visits, opened = List<Opening>()
+  for step in steps {
+    (square, seed) = (step.square, step.seed)
+    if step.is_move {
+      latest = Visit { square, seed, chalked: [1] }
+      at_once = history.after(at_once, latest)
+      visits = history.after(merged(opened, visits), latest)
+      opened = []
+      expect visits.map(it => Visit { ..it, is_forgotten: false })
+        == at_once.map(it => Visit { ..it, is_forgotten: false })
+    } else {
+      found = at_once.last_where(it => it.is_to(square, seed)) else Visit { square, seed }
+      at_once = history.after(at_once, found)
+      opened = after(opened, Opening { square, seed }, visits)
+      expect opened.size <= visits.size + Square.all.size
+    }
+  }
+}
+
+test "of the markets that have nothing saved, only each square's last is noted" {
+  var opened = List<Opening>()
+  for seed in 1..=5 {
+    for square in [Square.noon, Square.dusk] {
+      opened =
+        after(opened, Opening { square, seed }, [Visit { square: :noon, seed: 2, accused: 0 }])
+    }
+  }
+
+  expect opened.map(it => "{it.square.name}-{it.seed}") == ["noon-2", "noon-5", "dusk-5"]
+}

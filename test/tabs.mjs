@@ -1,0 +1,95 @@
+#!/usr/bin/env node
+// A page test's tabs hear of each other's saves at once. These are Chromium's own, which don't.
+import assert from "node:assert/strict"
+import { setTimeout as sleep } from "node:timers/promises"
+import { withChromium } from "./chromium.mjs"
+
+// This runs in each page.
+function prepare() {
+  // A walk is then over at once.
+  const matches = matchMedia
+  window.matchMedia = query => matches(query.includes("reduced-motion") ? "all" : query)
+
+  // Painting the watercolor is slow.
+  document.adoptedStyleSheets = [new CSSStyleSheet()]
+  document.adoptedStyleSheets[0].replaceSync("html { display: none }")
+
+  window.until = async find => {
+    for (let tries = 0; tries < 2000; tries++) {
+      if (find()) return find()
+      await new Promise(resolve => setTimeout(resolve, 5))
+    }
+
+    throw new Error(`${find} never held`)
+  }
+
+  window.button = name => [...document.querySelectorAll("button:enabled, label")]
+    .find(it => (it.ariaLabel ?? it.textContent) === name)
+}
+
+const press = (tab, ...names) => tab.run(async names => {
+  for (const name of names) (await until(() => button(name))).click()
+}, names)
+
+const gameOn = tab => tab.run(async () => {
+  await until(() => document.querySelector(".booth"))
+  const all = selector => [...document.querySelectorAll(selector)]
+  return {
+    heard: all(".heard").map(it => it.textContent),
+    left: document.body.textContent.match(/(\d) exits? left/)?.[1],
+    crosses: all(".chalk").map(it => it.closest("[id^=stall-]").id),
+    rings: all(".ring").length,
+  }
+})
+
+// Another tab's save takes a moment to arrive.
+async function expectGame(tab, expected, when) {
+  const isThere = async () => JSON.stringify(await gameOn(tab)) === JSON.stringify(expected)
+  for (let tries = 0; tries < 100 && !await isThere(); tries++) await sleep(50)
+  assert.deepEqual(await gameOn(tab), expected, when)
+}
+
+// The exit is made while the loading tab is held still, just after it has first read the games.
+async function moveDuringLoad(openTab, market) {
+  const [playing, loading] = [await openTab(), await openTab()]
+  await playing.visit("noon-6")
+  await press(
+    playing, "Pass between Bisi and Coco", "Pass between Fatou and Gifty",
+    "Pass between Fatou and Jojo", "Pass between Ife and Jojo", "Leave by Drum Gate",
+  )
+
+  await loading.send("Page.addScriptToEvaluateOnNewDocument", { source: `(${stallAtFirstRead})()` })
+  await playing.run(() => { new BroadcastChannel("read").onmessage = () => window.hasRead = true })
+  await loading.visit(market)
+  await playing.run(() => until(() => window.hasRead))
+  await press(playing, "An outrage! Storm off", "Chalk out Ama")
+  await gameOn(loading)
+  await sleep(2000)
+
+  const played = { heard: ["Cried between Bisi and Coco."], left: "4", crosses: ["stall-0"], rings: 0 }
+  assert.deepEqual(await gameOn(playing), played, `after ${market} has loaded`)
+  if (market === "noon-6") await expectGame(loading, played, "in the tab that loaded")
+  await playing.send("Page.navigate", { url: "about:blank" })
+  await playing.visit("noon-6")
+  await expectGame(playing, played, "after a reload")
+}
+
+function stallAtFirstRead() {
+  const getItem = Storage.prototype.getItem
+  Storage.prototype.getItem = function (key) {
+    const text = getItem.call(this, key)
+    if (key === "visits") {
+      Storage.prototype.getItem = getItem
+      new BroadcastChannel("read").postMessage("")
+      for (const end = Date.now() + 1000; Date.now() < end;);
+    }
+
+    return text
+  }
+}
+
+await withChromium(prepare, async inProfile => {
+  for (const market of ["morning-1", "noon-6"]) {
+    await inProfile(openTab => moveDuringLoad(openTab, market))
+  }
+})
