@@ -88,8 +88,60 @@ function stallAtFirstRead() {
   }
 }
 
+const threeExits = [
+  "Pick up emerald fish", "Go round the outside of Bisi", "Pass between Ama and Bisi",
+  "Pass between Efua and Fatou", "Pass between Efua and Ife", "Leave by Kola Gate",
+  "An outrage! Storm off",
+  "Go round the outside of Coco", "Pass between Coco and Dede", "Pass between Gifty and Hawa",
+  "Pass between Kemi and Lami", "Leave by River Gate", "An outrage! Storm off",
+  "Pick up violet fans", "Pass between Bisi and Coco", "Leave by Kola Gate", "An outrage! Storm off",
+]
+
+const absences = {
+  "at another site": {
+    leave: tab => tab.send("Page.navigate", { url: "data:text/html,Elsewhere" }),
+    async comeBack(tab) {
+      const { entries, currentIndex } = await tab.send("Page.getNavigationHistory")
+      await tab.send("Page.navigateToHistoryEntry", { entryId: entries[currentIndex - 1].id })
+      await sleep(500)
+    },
+  },
+  frozen: {
+    leave: tab => tab.send("Page.setWebLifecycleState", { state: "frozen" }),
+    comeBack: tab => tab.send("Page.setWebLifecycleState", { state: "active" }),
+  },
+}
+
+async function washWhileAway(openTab, absence) {
+  const away = await openTab()
+  await away.visit("noon-1")
+  await press(away, ...threeExits, "Chalk out Fatou", "Check my chalk")
+  assert.equal((await gameOn(away)).rings, 1)
+  await away.run(() => { window.isKept = true })
+  await absences[absence].leave(away)
+
+  const other = await openTab()
+  await other.visit("noon-1")
+  await press(
+    other, "I know who has the twin", "Suspect Fatou", "Stride to Fatou", "Wash the square and replay",
+  )
+
+  await other.visit("noon-2")
+  await other.run(() => until(() => document.querySelector("input").value === "2"))
+  await press(other, "Chalk out Lami")
+  await absences[absence].comeBack(away)
+  assert(await away.run(() => window.isKept), `the page wasn't kept while it was ${absence}`)
+  const washed = { heard: [], left: "5", crosses: [], rings: 0 }
+  await expectGame(away, washed, `in a tab that was ${absence}`)
+  await press(away, "Chalk out Ama")
+  await other.visit("noon-1")
+  await expectGame(other, { ...washed, crosses: ["stall-0"] }, `after a tab was ${absence}`)
+}
+
 await withChromium(prepare, async inProfile => {
   for (const market of ["morning-1", "noon-6"]) {
     await inProfile(openTab => moveDuringLoad(openTab, market))
   }
+
+  for (const absence in absences) await inProfile(openTab => washWhileAway(openTab, absence))
 })

@@ -368,3 +368,32 @@ test "no move is undone by a tab that makes none, however late it is to hear of 
   tab.reload()
   expect game_on(tab) == played
 }
+
+// The tab hears nothing of these steps, which are taken in another, and then comes back.
+fn while_away(tab: BrowserTab, steps: fn(BrowserTab)) {
+  other = open_lagging(tab)
+  other.set_frame_rate(10)
+  tab.hide()
+  steps(other)
+  for key, text in storage_of(other) { tab.store(:local, key, text, is_heard: false) }
+  other.close()
+  tab.show()
+}
+
+test "a tab that was away shows a wash, and doesn't bring the washed game back" {
+  tab = steps.open_after_three_exits()
+  for step in ["Chalk out Fatou", "Check my chalk"] { tab.click(step) }
+  expect tab.count(css(".ring")) == 1
+  while_away(tab, other => {
+    other.visit("/#noon-1")
+    stride_to(other, "Fatou")
+    other.click("Wash the square and replay")
+    other.visit("/#noon-2")
+    other.click("Chalk out Ama")
+  })
+
+  expect tab.is_visible("5 exits left") and tab.count(css(".heard, .chalk, .ring")) == 0
+  tab.click("Chalk out Ama")
+  other = open_noon()
+  expect other.is_visible("5 exits left") and game_on(other) == ["Ama: the twin"]
+}
