@@ -1,5 +1,5 @@
 import json
-import test_tabs { BrowserTab, css, open_blank_tab, open_tab, wait }
+import test_tabs { BrowserTab, becomes_true, css, open_blank_tab, open_tab, role, wait }
 import ./steps {
   open_noon, past_fatou, rehearse, round_by_the_east, set_off, stalls_with, stride_to, traced,
 }
@@ -396,4 +396,68 @@ test "a tab that was away shows a wash, and doesn't bring the washed game back" 
   tab.click("Chalk out Ama")
   other = open_noon()
   expect other.is_visible("5 exits left") and game_on(other) == ["Ama: the twin"]
+}
+
+// What's done to noon-1, which has just a cross at Fatou, and what that leaves.
+table Sequel | steps: List<Text>                     | game: List<Text> {
+  nothing    | []                                    | ["Fatou: the twin"]
+  rubbed_out | ["Chalk out Fatou"]                   | []
+  advised    | ["Ask your niece"]                    | []
+  moved      | ["Chalk out Fatou", "Chalk out Bisi"] | ["Bisi: the twin"]
+  washed     | stride_and_wash                       | []
+  replayed   | stride_and_wash + ["Chalk out Bisi"]  | ["Bisi: the twin"]
+}
+
+const stride_and_wash: List<Text> = [
+  "I know who has the twin",
+  "Suspect Ama",
+  "Stride to Ama",
+  "Wash the square and replay",
+]
+
+test "a tab that returns shows its market as it was last left, wherever the other has gone since" {
+  set_time_limit(120s)
+  sequel = Sequel.all[each(0..Sequel.all.size)]
+  next_market = each("noon-1", "noon-2", "dusk-1")
+  tab = open_noon()
+  tab.click("Chalk out Fatou")
+  while_away(tab, other => {
+    other.visit("/#noon-1")
+    for step in sequel.steps {
+      expect becomes_true(5s, () => other.is_enabled(step))
+      other.click(step)
+    }
+
+    other.visit("/#{next_market}")
+    other.visit("/#morning-1")
+    other.click("Chalk out Ama")
+  })
+
+  expect game_on(tab) == sequel.game
+}
+
+test "a game that was dropped from the 200 stays on the screen, though another tab opens its market" {
+  tab = open_noon()
+  rehearse(tab, "violet fans", past_fatou)
+  tab.store(:local, "visits", "[{List.filled_by(200, i => finished_noon(i + 2)).join(",")}]")
+  other = open_noon()
+  for step in ["Ask your niece", "Dusk", "Chalk out Ama"] {
+    other.click(step)
+    expect tab.is_visible("4 exits left")
+  }
+}
+
+test "a game that can't be saved stays on the screen, in a market that was washed before" {
+  tab = open_noon()
+  stride_to(tab, "Ama")
+  tab.click("Wash the square and replay")
+  tab.set_storage_full(true)
+  rehearse(tab, "violet fans", past_fatou)
+  tab.set_storage_full(false)
+  while_away(tab, other => {
+    other.visit("/#noon-1")
+    for step in ["Dusk", "Chalk out Ama"] { other.click(step) }
+  })
+
+  expect tab.is_visible("4 exits left") and tab.has_text(role(:alert), "saved")
 }
