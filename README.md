@@ -39,6 +39,8 @@ A market is *played* while it has an exit, a stride or any bolt's chalk. The bro
 
 Only a move saves the games, so a tab that just opens or reloads a market never undoes anything. A *move* is an exit, a stride, a change of chalk or a wash. If two tabs both make one at the same instant, even in different markets, one may win and the other be lost.
 
+A tab that was frozen, or at another site, catches up when it returns. For that, the browser also remembers the 200 washed markets that you opened most recently, each until it's played again. They push no played market out, and rubbing out a market's last cross counts as a wash if nothing else is left there. A tab that was away for longer than that keeps its old game. So does one whose game was dropped from the 200 played markets, or couldn't be saved.
+
 The brief left these open, so they were decided here. Each rival hides one bolt, and everyone knows the list of them. A route can't meet itself. The outer avenues have a stall on only one side, so she never calls there. A lucky guess halves the price too, though the verdict says that it was luck.
 
 So were these, about asking. Each press of "Ask about a stall" is for one question, and "Never mind" or Escape backs out. You can ask while you're choosing a suspect, and keep the suspect. Her answer takes the place of an entry that you'd picked out, even if she names no exit. A stride to a stall that was ruled out counts as a guess, so its verdict names the possible stalls too. Washing the square opens the market afresh, with the twin chosen.

@@ -1,5 +1,6 @@
 // The markets that have been visited in this browser.
 import storage
+import tab as this_tab
 import ./rules/history
 import ./rules/market { Seed }
 import ./rules/openings { Opening }
@@ -19,8 +20,17 @@ live opened_since = storage.slot("opened", List<Opening>())
 // This counts the times that another tab has saved a move.
 pub var outside_changes = 0
 
+// A browser may not tell a tab of what was saved while it was frozen.
+task catch_up {
+  run while this_tab.visible
+
+  @visits.read_again()
+  @opened_since.read_again()
+}
+
+// What the last move in this market left, if that's remembered.
 pub fn find(square: Square, seed: Seed) -> Visit? {
-  @visits.value.last_where(it => it.is_to(square, seed) and not it.is_forgotten)
+  @visits.value.last_where(it => it.is_to(square, seed) and (it.is_played() or it.is_washed))
 }
 
 pub fn latest_square() -> Square {

@@ -217,8 +217,9 @@ pub fn take_advice() {
   }
 
   @whisper = suspects
+  before = copy @chalked
   @chalked.redraw_twin(@square.plan().stalls().filter(stall => not suspects.has(stall)))
-  save()
+  if @chalked != before { save() }
 }
 
 pub fn begin_choosing() {

@@ -84,3 +84,14 @@ test "a noon that was saved with four exits and a stride keeps its verdict, and 
   expect tab.texts(css(".verdict h2, .price")) == [verdict, price] and tab.count(css(".heard")) == 4
   expect tab.count(css(".waymark, #storm-off")) == 0
 }
+
+test "an old save's market that was only opened, or dropped, is still its square's, and is empty" {
+  flag = each("false", "true")
+  entry = `{"square":"noon","seed":9,"moves":[],"chalked":[],"is_forgotten":` + "{flag}}"
+  tab = open_with_save("[{entry}," + `{"square":"dusk","seed":4,"chalked":[2]}]`, "/")
+  tab.click("Chalk out Ama")
+  tab.reload()
+  expect tab.address() == "/#dusk-4" and stalls_with(tab, ".chalk") == [0, 2]
+  tab.click("Noon")
+  expect tab.address() == "/#noon-9" and tab.is_visible("5 exits left")
+}

@@ -23,3 +23,10 @@ test "near the limit, each square keeps its last market, and no other unplayed o
     }
   }
 }
+
+test "the last 200 washes are remembered, beside 200 played markets" {
+  games = List.filled_by(200, i => Visit { square: :dusk, seed: i + 1, accused: 0 })
+  washes = List.filled_by(201, i => Visit { square: :noon, seed: i + 1, is_washed: true })
+  visits = after(games + washes[..199], washes[199])
+  expect visits == games + washes[..200] and after(visits, washes[200]) == games + washes[1..]
+}

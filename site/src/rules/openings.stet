@@ -21,8 +21,9 @@ pub fn after(opened: [Opening], latest: Opening, visits: [Visit]) -> List<Openin
 
 // The visits, with those that have been opened brought to the end.
 pub fn merged(opened: [Opening], visits: [Visit]) -> List<Visit> {
-  // No game is lost, changed or made up.
+  // No game or wash is lost, changed or made up.
   claim is_permutation(result.filter(it => it.is_played()), visits.filter(it => it.is_played()))
+  claim is_permutation(result.filter(it => it.is_washed), visits.filter(it => it.is_washed))
 
   unsaved = opened
     .filter(it => not visits.any(saved => Opening.of(saved) == it))

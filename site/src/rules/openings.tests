@@ -19,8 +19,7 @@ test "near the limit, an opening that's noted apart counts as if it had been sav
       at_once = history.after(at_once, latest)
       visits = history.after(merged(opened, visits), latest)
       opened = []
-      expect visits.map(it => Visit { ..it, is_forgotten: false })
-        == at_once.map(it => Visit { ..it, is_forgotten: false })
+      expect visits == at_once
     } else {
       found = at_once.last_where(it => it.is_to(square, seed)) else Visit { square, seed }
       at_once = history.after(at_once, found)

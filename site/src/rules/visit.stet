@@ -20,17 +20,20 @@ pub data Visit {
   // The twin's crosses are kept apart, since older saves have only those.
   chalked: List<Stall> = [],
   lookalike_chalk: List<Cross> = [],
-  // Its game was dropped to make room. Unlike a washed square, that needn't clear another tab.
-  is_forgotten: Bool = false,
+  // The player has left nothing here, by a wash or by rubbing out the last cross. That clears every
+  // tab, unlike an entry that's empty because it was only opened, or was dropped to make room.
+  is_washed: Bool = false,
 }
 
 pub Move is Json
-pub Visit is Json
+pub Visit is Json { removed = ["is_forgotten"] }
 
 pub fn Visit.of(played: Game, drawn: Chalk) -> Visit {
   claim every cross: Cross {
     result.chalk().crosses.has(cross) == drawn.crosses.has(cross)
   }
+
+  claim result.is_washed == not result.is_played()
 
   Visit {
     square: played.market.gossip.square,
@@ -39,6 +42,7 @@ pub fn Visit.of(played: Game, drawn: Chalk) -> Visit {
     accused: played.accused,
     chalked: drawn.crosses.filter(cross => cross.bolt == twin).map(cross => cross.stall),
     lookalike_chalk: drawn.crosses.filter(cross => cross.bolt != twin),
+    is_washed: played.exits.is_empty() and not played.is_over() and drawn.crosses.is_empty(),
   }
 }
 
