@@ -1,7 +1,7 @@
 import test_tabs { BrowserTab, becomes_true, css, open_blank_tab, open_tab, wait }
 import ../steps {
-  ask_about, crosses, open_dusk_seven, open_noon, open_saved, past_fatou, rehearse, set_off,
-  stalls_with, stride_to, traced, zuzu_says,
+  ask_about, crosses, open_after_three_exits, open_dusk_seven, open_noon, open_saved, past_fatou,
+  rehearse, set_off, stalls_with, stride_to, traced, zuzu_says,
 }
 
 with test_tabs
@@ -239,4 +239,37 @@ test "on a phone, a tap asks, the dots are out of its way, and her answer comes 
   expect not box.overlaps(tab.bounding_box(css(".stage")))
     and 0.0 < box.y < F64(height) - box.height
   expect not tab.overflows_horizontally(css("html"))
+}
+
+fn press_twice(tab: BrowserTab, target: Str, is_by_touch: Bool) {
+  if is_by_touch {
+    for _ in 0..2 { tab.tap(target) }
+  } else {
+    tab.double_click(target)
+  }
+}
+
+test "a double click or tap asks once and chalks nothing, and a later one chalks as ever" {
+  set_time_limit(120s)
+  is_by_touch = each(false, true)
+  tab = open_after_three_exits()
+  if is_by_touch { tab.resize(390, 800) }
+  fatou = css("#stall-button-5")
+  tab.click("Ask about a stall")
+  press_twice(tab, fatou, is_by_touch)
+  expect finding(tab) == ["The twin must be at Fatou."] and crosses(tab).is_empty()
+  wait(1s)
+  if is_by_touch { tab.tap(fatou) } else { tab.click(fatou) }
+  expect crosses(tab) == ["Fatou: the twin"]
+  for step in ["Dismiss her answer", "Ask about a stall"] { tab.click(step) }
+  press_twice(tab, fatou, is_by_touch)
+  expect finding(tab) == ["The twin must be at Fatou."] and crosses(tab) == ["Fatou: the twin"]
+}
+
+test "a double click on the stall that you ask about leaves your suspect alone" {
+  tab = open_after_three_exits()
+  for step in ["I know who has the twin", "Suspect Ama", "Ask about a stall"] { tab.click(step) }
+  tab.double_click("Ask about Lami")
+  expect finding(tab) == ["The twin can’t be at Lami, by exits 1 and 3."]
+  expect tab.is_enabled("Stride to Ama")
 }
