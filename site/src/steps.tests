@@ -159,3 +159,22 @@ pub const three_exits: List<(Text, List<Text>)> = [
   ),
   ("violet fans", past_fatou),
 ]
+
+// Both presses are at one place in the window, whatever has come there after the first. `inset` is
+// how far across and down the target that is.
+pub fn press_twice(tab: BrowserTab, target: Str, is_by_touch: Bool, inset: F64 = 0.5) {
+  tab.hover(target)
+  box = tab.bounding_box(target)
+  (x, y) = (inset * box.width, inset * box.height)
+  if is_by_touch {
+    for _ in 0..2 {
+      page = tab.bounding_box(css("html"))
+      tab.finger_down(css("html"), box.x + x - page.x, box.y + y - page.y)
+      tab.finger_up()
+      wait(100ms)
+    }
+  } else {
+    tab.point_at(target, x, y)
+    tab.double_click(target)
+  }
+}

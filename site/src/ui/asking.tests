@@ -1,7 +1,7 @@
 import test_tabs { BrowserTab, becomes_true, css, open_blank_tab, open_tab, wait }
 import ../steps {
   ask_about, crosses, open_after_three_exits, open_dusk_seven, open_noon, open_saved, past_fatou,
-  rehearse, set_off, stalls_with, stride_to, traced, zuzu_says,
+  press_twice, rehearse, set_off, stalls_with, stride_to, traced, zuzu_says,
 }
 
 with test_tabs
@@ -241,14 +241,6 @@ test "on a phone, a tap asks, the dots are out of its way, and her answer comes 
   expect not tab.overflows_horizontally(css("html"))
 }
 
-fn press_twice(tab: BrowserTab, target: Str, is_by_touch: Bool) {
-  if is_by_touch {
-    for _ in 0..2 { tab.tap(target) }
-  } else {
-    tab.double_click(target)
-  }
-}
-
 test "a double click or tap asks once and chalks nothing, and a later one chalks as ever" {
   set_time_limit(120s)
   is_by_touch = each(false, true)
@@ -272,4 +264,39 @@ test "a double click on the stall that you ask about leaves your suspect alone" 
   tab.double_click("Ask about Lami")
   expect finding(tab) == ["The twin can’t be at Lami, by exits 1 and 3."]
   expect tab.is_enabled("Stride to Ama")
+}
+
+// Her answer can scroll a button under the pointer, and brings the dots back, which overlap a
+// stall.
+test "wherever its second press lands, a double press leaves the page as a single one does" {
+  set_time_limit(180s)
+  (width, height, is_by_touch) = each((320, 570, true), (375, 553, true), (700, 720, false))
+  is_choosing = each(false, true)
+  tab = open_noon()
+  tab.resize(width, height)
+  tab.set_frame_rate(4)
+  for step in ["Chalk out Bisi", "Leave by Salt Gate"] { tab.click(step) }
+  if is_choosing {
+    for step in ["I know who has the twin", "Suspect Coco"] { tab.click(step) }
+  }
+
+  for (rival, inset) in [("Ama", 0.5), ("Fatou", 0.12), ("Lami", 0.88)] {
+    ask_about(tab, rival)
+    once = (tab.screen(), tab.stored(:local, "visits"))
+    for step in ["Dismiss her answer", "Ask about a stall"] { tab.click(step) }
+    press_twice(tab, "Ask about {rival}", is_by_touch, inset: inset)
+    expect (tab.screen(), tab.stored(:local, "visits")) == once and tab.is_focused(css(".answer"))
+    wait(1s)
+  }
+}
+
+test "a quick tap on another stall, after a question, chalks it" {
+  set_time_limit(120s)
+  tab = open_noon()
+  tab.resize(390, 800)
+  for step in ["Ask about a stall", "Ask about Fatou", "Chalk out Gifty", "Chalk out Fatou"] {
+    tab.tap(step)
+  }
+
+  expect crosses(tab) == ["Fatou: the twin", "Gifty: the twin"]
 }
