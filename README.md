@@ -43,7 +43,7 @@ A tab that was frozen, or at another site, catches up when it returns. For that,
 
 The brief left these open, so they were decided here. Each rival hides one bolt, and everyone knows the list of them. A route can't meet itself. The outer avenues have a stall on only one side, so she never calls there. A lucky guess halves the price too, though the verdict says that it was luck.
 
-So were these, about asking. Each press of "Ask about a stall" is for one question, and "Never mind" or Escape backs out. You can ask while you're choosing a suspect, and keep the suspect. Her answer takes the place of an entry that you'd picked out, even if she names no exit. A stride to a stall that was ruled out counts as a guess, so its verdict names the possible stalls too. Washing the square opens the market afresh, with the twin chosen.
+So were these, about asking. Each press of "Ask about a stall" is for one question, even if you double-click or double-tap the stall, and "Never mind" or Escape backs out. You can ask while you're choosing a suspect, and keep the suspect. Her answer takes the place of an entry that you'd picked out, even if she names no exit. A stride to a stall that was ruled out counts as a guess, so its verdict names the possible stalls too. Washing the square opens the market afresh, with the twin chosen.
 
 And these, about checking. She doesn't ring a wrong cross that the exits leave in doubt, since you could then cross out every stall and be shown the twin without an exit. The switch can be used during a walk or a question, and while you're choosing a suspect.
 

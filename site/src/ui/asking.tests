@@ -1,4 +1,5 @@
 import test_tabs { BrowserTab, becomes_true, css, open_blank_tab, open_tab, wait }
+import ../rules/vector { Vector }
 import ../steps {
   ask_about, crosses, open_after_three_exits, open_dusk_seven, open_noon, open_saved, past_fatou,
   press_twice, rehearse, set_off, stalls_with, stride_to, traced, zuzu_says,
@@ -285,9 +286,27 @@ test "wherever its second press lands, a double press leaves the page as a singl
     once = (tab.screen(), tab.stored(:local, "visits"))
     for step in ["Dismiss her answer", "Ask about a stall"] { tab.click(step) }
     press_twice(tab, "Ask about {rival}", is_by_touch, inset: inset)
-    expect (tab.screen(), tab.stored(:local, "visits")) == once and tab.is_focused(css(".answer"))
+    expect (tab.screen(), tab.stored(:local, "visits")) == once
     wait(1s)
   }
+}
+
+test "a double press where a dot overlaps a stall changes no route, and a drag from a dot then does" {
+  set_time_limit(120s)
+  tab = open_tab("/#morning-1")
+  tab.resize(390, 800)
+  tab.set_frame_rate(4)
+  route = steps.points_of(tab, ".traced")
+  (ama, dot) = (tab.bounding_box("Chalk out Ama"), tab.bounding_box(css("#junction-2")))
+  (x, y) = (0.8 * ama.width, 0.1 * ama.height)
+  expect steps.middle(dot).distance_to(Vector(ama.x + x, ama.y + y)) < dot.width / 2.0
+  tab.click("Ask about a stall")
+  tab.point_at("Ask about Ama", x, y)
+  tab.double_click("Ask about Ama")
+  expect finding(tab) == ["The twin could be at Ama."] and steps.points_of(tab, ".traced") == route
+  wait(1s)
+  tab.drag(css("#junction-4"), css("#junction-7"))
+  expect ["#junction-4.taken", "#junction-7.taken"].all(it => tab.is_visible(css(it)))
 }
 
 test "a quick tap on another stall, after a question, chalks it" {

@@ -12,7 +12,9 @@ live tap: Tap = if play.is_asking { :ask } else if play.is_choosing { :suspect }
 
 pub view StallButtons() {
   <div class="stall-buttons" class.choosing={@tap != :chalk} role="group" aria-label="Stalls">
-    for stall in 0..play.stall_count {
+    // Stet drops the rest of a double click or tap if the first half has put another control in its
+    // place. So a stall has a new button for each thing that a tap does.
+    for stall in 0..play.stall_count key (stall, @tap) {
       center = play.square.plan().center_of(stall)
       <button
         class="plain"

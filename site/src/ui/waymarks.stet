@@ -13,22 +13,26 @@ const reach = 46.0
 const slip = 8.0
 
 pub view Waymarks() {
-  var pressed_at: Vector? = none
+  var pressed: (Junction, Vector)? = none
 
   // A drag ends with a click on the junction that it began at, which mustn't cut the route back.
   var is_drag = false
   live next_steps = play.path.next_steps()
 
   fn press(junction: Junction, pointer: PointerEvent) {
-    play.head_for(junction)
-    @pressed_at = Vector(pointer.client_x, pointer.client_y)
+    if not may_be_second_press() { play.head_for(junction) }
+    @pressed = (junction, Vector(pointer.client_x, pointer.client_y))
     @is_drag = false
   }
 
   fn drag(pointer: PointerEvent) {
-    start = @pressed_at else return
-    if start.distance_to(Vector(pointer.client_x, pointer.client_y)) >= slip { @is_drag = true }
-    if not @is_drag { return }
+    (first, start) = @pressed else return
+    if not @is_drag {
+      if start.distance_to(Vector(pointer.client_x, pointer.client_y)) < slip { return }
+      @is_drag = true
+      play.head_for(first)
+    }
+
     point = Vector(pointer.x, pointer.y) * (shapes.width / pointer.width)
     if junction_near(point) is some(junction) { play.drag_to(junction) }
   }
@@ -46,8 +50,8 @@ pub view Waymarks() {
     role="group"
     aria-label="Your route"
     on.pointermove={drag(event)}
-    on.pointerup={@pressed_at = none}
-    on.pointercancel={@pressed_at = none}
+    on.pointerup={@pressed = none}
+    on.pointercancel={@pressed = none}
   >
     for junction, point in play.square.plan().junctions key junction {
       is_next = @next_steps.has(junction)
@@ -73,6 +77,10 @@ pub view Waymarks() {
     }
   </div>
 }
+
+// Stet drops the second click of a double press that has brought a dot under the pointer, but not
+// its `pointerdown`. So after a question, a dot waits for the click or the drag.
+fn may_be_second_press() -> Bool { play.asked is not none }
 
 fn junction_near(point: Vector) -> Junction? {
   junctions = play.square.plan().junctions
