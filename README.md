@@ -9,6 +9,8 @@ A game of deduction in a watercolor cloth market. You want Nana Victoire's fines
 3. **Storm off.** Your dye stops where she cried out, under a mark with the numbers of all the exits that ended there. Each stall that you passed between gets a note of her silence or her cry. The notebook tells her silences first, and then her cry. Tap an entry to see its dye and number alone.
 4. **Stride to a stall.** You get one try, and it doesn't use an exit.
 
+As a walk begins and as it ends, the page scrolls just enough to show the whole square and what's said, and after the stride the verdict's heading. The square is never drawn taller than that allows. In a window that's wider than it's tall, and at least 544 pixels wide, the controls are beside it.
+
 The *telling bolts* are the twin and then its look-alikes. Choose one to **work on,** and tap a stall to chalk that bolt out there, or to rub the cross away. A look-alike's cross is in its own color, with its motif in the middle, on the stall's roof. All chalk shows until the stride.
 
 If you're stuck, **ask your niece,** Zuzu. She knows only what you do. She replaces the twin's chalk with what really follows, and draws an exit to try.

@@ -15,6 +15,7 @@ import ./ui/scene { Scene }
 import ./ui/speech { Speech }
 import ./ui/stride { Stride }
 import ./ui/verdict { Verdict }
+import ./walk
 
 const config = site.Config { base: "./" }
 
@@ -35,7 +36,7 @@ view Page() {
     <Definitions/>
     <Masthead/>
     <main>
-      <div class="stage"><Speech/><Scene/></div>
+      <Stage/>
       <div class="panel">
         match play.current.accused {
           some(stall) => if play.is_unveiled { <Verdict accused={stall}/> } else { <Goal/> }
@@ -51,6 +52,19 @@ view Page() {
     </main>
     <toasts.ToastList/>
   </div>
+}
+
+view Stage() {
+  // All of it is shown, and only as a walk begins and ends, so scrolling can't give the end away.
+  task keep_in_sight {
+    run while walk.beat != :waiting
+    restart on walk.course, walk.is_under_way
+
+    Window.scroll_into_view("stage")
+    if play.is_unveiled { Window.scroll_into_view("verdict-heading") }
+  }
+
+  <div id="stage" class="stage"><Speech/><Scene/></div>
 }
 
 // The filters and patterns that all of the page's drawings share.

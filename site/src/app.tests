@@ -129,7 +129,7 @@ test "in a narrow window, Shift+Tab brings a cloth out from under the square" {
 
 test "every control in the panel is in sight when Tab reaches it, from either direction" {
   set_time_limit(120s)
-  (width, height) = each((320, 570), (390, 700), (500, 840), (1280, 500))
+  (width, height) = each((320, 570), (390, 700), (500, 840), (667, 375), (1280, 500))
   tab = open_noon()
   tab.resize(width, height)
   for _ in 0..3 { rehearse(tab, "violet fans", ["Leave by Kola Gate"]) }

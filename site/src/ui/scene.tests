@@ -110,7 +110,8 @@ fn expect_room_for_rings(tab: BrowserTab) {
   }
 }
 
-// The picture's lettering is larger up to a width of 600. A low window is much quicker to paint.
+// The picture's lettering is larger up to a width of 600. Each window is about the lowest in which
+// the picture has that whole width, since a low one is quicker to paint.
 fn expect_all_readable(games: List<Visit>) {
   tab = open_with_save(
     json.encode(games.map(it => Visit {
@@ -123,8 +124,8 @@ fn expect_all_readable(games: List<Visit>) {
   for game in games {
     tab.visit("/#{game.square.name}-{game.seed}")
     if game.moves.size < game.square.exits_allowed { tab.click("Leave by Drum Gate") }
-    for width in [390, 601] {
-      tab.resize(width, 100)
+    for (width, height) in [(390, 410), (601, 602)] {
+      tab.resize(width, height)
       expect_readable(tab, game.moves.size)
       expect_chalk_to_cover_nothing(tab)
       expect_room_for_rings(tab)

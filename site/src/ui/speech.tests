@@ -15,8 +15,8 @@ test "in a narrow window, a long protest leaves the dot above Dede in sight" {
 // The picture is smallest just past each width at which the layout changes.
 fn expect_nothing_covered(tab: BrowserTab) {
   wait(1s)
-  for width in [320, 601, 901, 1280] {
-    tab.resize(width, 600)
+  for (width, height) in [(320, 600), (568, 320), (601, 700), (901, 600), (1280, 600)] {
+    tab.resize(width, height)
     bubble = tab.bounding_box(css(".bubble"))
     expect tab.bounding_boxes(css("button, input")).count(box => box.overlaps(bubble)) == 0
     expect 0.0 <= bubble.x and bubble.x + bubble.width <= F64(width)

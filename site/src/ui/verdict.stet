@@ -25,7 +25,7 @@ pub view Verdict(accused: Stall) {
         <path d="M-2 -2H242V56Q210 70 180 60T120 60T60 60T-2 58Z"/>
       </CutFrom>
     </svg>
-    <h2>
+    <h2 id="verdict-heading">
       if @is_won { "She salutes you as an equal" } else { "She keeps her crown" }
     </h2>
     <p class="price">

@@ -37,6 +37,6 @@
 /* You are the mark of the first junction. */
 #junction-0::after { display: none; }
 
-@media (max-width: 600px) {
+@media (max-width: 600px), (max-width: 900px) and (orientation: landscape), (max-height: 31rem) {
   .waymark { width: 8%; }
 }

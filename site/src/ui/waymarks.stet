@@ -5,6 +5,7 @@ import ../names
 import ../play
 import ../rules/plan { Junction }
 import ../rules/vector { Vector }
+import ../walk
 
 // How close a drag has to come to a junction, in the picture's units.
 const reach = 46.0
@@ -79,8 +80,8 @@ pub view Waymarks() {
 }
 
 // Stet drops the second click of a double press that has brought a dot under the pointer, but not
-// its `pointerdown`. So after a question, a dot waits for the click or the drag.
-fn may_be_second_press() -> Bool { play.asked is not none }
+// its `pointerdown`. So after a question or a walk, a dot waits for the click or the drag.
+fn may_be_second_press() -> Bool { play.asked is not none or walk.beat == :halted }
 
 fn junction_near(point: Vector) -> Junction? {
   junctions = play.square.plan().junctions
