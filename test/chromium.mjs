@@ -1,4 +1,5 @@
-// Serves the built site on the loopback address, and runs functions in its page in Chromium.
+// Serves the built site from a subfolder on the loopback address, and runs functions in its page in
+// Chromium.
 import { spawn } from "node:child_process"
 import { once } from "node:events"
 import { mkdtemp, readFile, rm } from "node:fs/promises"
@@ -8,9 +9,12 @@ import { extname, join } from "node:path"
 
 const types = { ".html": "text/html", ".js": "text/javascript", ".svg": "image/svg+xml" }
 
+const folder = "/games/walk/"
+
 async function serve(request, response) {
-  const file = join(process.env.SITE, new URL(request.url, "file:").pathname)
-  const body = await readFile(file).catch(() => null)
+  const path = new URL(request.url, "file:").pathname
+  const file = join(process.env.SITE, path.slice(folder.length) || "index.html")
+  const body = path.startsWith(folder) ? await readFile(file).catch(() => null) : null
   response.writeHead(body ? 200 : 404, { "content-type": types[extname(file)] ?? "text/plain" })
   response.end(body)
 }
@@ -46,7 +50,7 @@ export async function withChromium(prepare, work) {
   const chromium = spawn(process.env.CHROME_PATH ?? "chromium", flags, { stdio })
   const ended = once(chromium, "exit")
   const call = connect(chromium)
-  const site = `http://127.0.0.1:${server.address().port}/index.html`
+  const site = `http://127.0.0.1:${server.address().port}${folder}`
 
   async function openTab(context) {
     const target = await call("Target.createTarget", { url: "about:blank", ...context })
