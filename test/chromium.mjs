@@ -1,5 +1,6 @@
 // Serves the built site from a subfolder on the loopback address, and runs functions in its page in
 // Chromium.
+import assert from "node:assert/strict"
 import { spawn } from "node:child_process"
 import { once } from "node:events"
 import { mkdtemp, readFile, rm } from "node:fs/promises"
@@ -10,11 +11,13 @@ import { extname, join } from "node:path"
 const types = { ".html": "text/html", ".js": "text/javascript", ".svg": "image/svg+xml" }
 
 const folder = "/games/walk/"
+const missing = new Set()
 
 async function serve(request, response) {
   const path = new URL(request.url, "file:").pathname
   const file = join(process.env.SITE, path.slice(folder.length) || "index.html")
   const body = path.startsWith(folder) ? await readFile(file).catch(() => null) : null
+  if (!body) missing.add(path)
   response.writeHead(body ? 200 : 404, { "content-type": types[extname(file)] ?? "text/plain" })
   response.end(body)
 }
@@ -84,6 +87,7 @@ export async function withChromium(prepare, work) {
 
   try {
     await Promise.race([work(inProfile), ended.then(() => { throw new Error("Chromium ended early") })])
+    assert.deepEqual([...missing], [], "the page asked for files that aren't in its folder")
   } finally {
     chromium.kill()
     await ended
