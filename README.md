@@ -9,7 +9,7 @@ A game of deduction in a watercolor cloth market. You want Nana Victoire's fines
 3. **Storm off.** Your dye stops where she cried out, under a mark with the numbers of all the exits that ended there. Each stall that you passed between gets a note of her silence or her cry. The notebook tells her silences first, and then her cry. Tap an entry to see its dye and number alone.
 4. **Stride to a stall.** You get one try, and it doesn't use an exit.
 
-As a walk begins and as it ends, the page scrolls just enough to show the whole square and what's said, and after the stride the verdict's heading. The square is never drawn taller than that allows. In a window that's wider than it's tall, and at least 544 pixels wide, the controls are beside it.
+As a walk begins and as it ends, the page scrolls just enough to show the whole square and what's said, and after the stride the verdict's heading. In a short window the square is drawn smaller, to fit. In a window that's wider than it's tall, and at least 544 pixels wide, the controls are beside it.
 
 The *telling bolts* are the twin and then its look-alikes. Choose one to **work on,** and tap a stall to chalk that bolt out there, or to rub the cross away. A look-alike's cross is in its own color, with its motif in the middle, on the stall's roof. All chalk shows until the stride.
 
@@ -41,7 +41,7 @@ A market is *played* while it has an exit, a stride or any bolt's chalk. The bro
 
 Only a move saves the games, so a tab that just opens or reloads a market never undoes anything. A *move* is an exit, a stride, a change of chalk or a wash. If two tabs both make one at the same instant, even in different markets, one may win and the other be lost.
 
-A tab that was frozen, or at another site, catches up when it returns. For that, the browser also remembers the 200 washed markets that you opened most recently, each until it's played again. They push no played market out, and rubbing out a market's last cross counts as a wash if nothing else is left there. A tab that was away for longer than that keeps its old game. So does one whose game was dropped from the 200 played markets, or couldn't be saved.
+A tab that was frozen, or at another site, catches up when it returns. For that, the browser also remembers the 200 washed markets that you opened most recently, each until it's played again. They push no played market out, and rubbing out a market's last cross counts as a wash if nothing else is left there. A tab that returns after its market's wash has been forgotten keeps its old game. Nor is a game wiped from the screen for being dropped from the 200 played markets, or for failing to save.
 
 The brief left these open, so they were decided here. Each rival hides one bolt, and everyone knows the list of them. A route can't meet itself. The outer avenues have a stall on only one side, so she never calls there. A lucky guess halves the price too, though the verdict says that it was luck.
 
@@ -65,7 +65,7 @@ These are **proved,** in site/src/rules:
 - **Zuzu's answer about a stall.** She never rules out the stall that really has the bolt, and never says *must* of another. She says *can't* exactly when no placing with the bolt there fits your exits, and *must* exactly when every other stall is ruled out. (A *placing* gives each telling bolt a stall of its own. It *fits* if every exit would have gone just as it did.)
 - **What she backs it with.** A placing that she gives has the bolt at that stall, and fits. The exits that she names rule the bolt out by themselves, and if she names several, no fewer would.
 - **The crosses that Zuzu finds.** She finds a cross of yours exactly when the exits show that the bolt must be at that stall. So each one that she finds is really wrong, but she misses a wrong one that the exits leave in doubt. She lists each once, in the order of the bolts.
-- **What's remembered.** A played market is dropped only when another takes their number past 200, and it's the one that you opened or played in longest ago. Apart from that, saving one market leaves every other played one as it was.
+- **What's remembered.** A played market is dropped only when another takes their number past 200, and it's the first in the save's order. Apart from that, saving one market leaves every other played one as it was, so a wash costs none. Another market's wash is forgotten only when there would be more than 200, and again it's the first. Putting the save in the order that you opened the markets loses, changes and adds no game or wash. That the order is right is only tested.
 
 **Where the proofs stop.** They don't rule out a panic, and they don't cover these:
 
@@ -74,7 +74,7 @@ These are **proved,** in site/src/rules:
 - **The squares.** The proofs take on trust where the avenues and gates are, which stalls an avenue runs between, whether a route has reached a gate, and how many exits are allowed.
 - **The rest of Zuzu's help.** That's her advice, her explanations, and which placing or evidence she picks when several would do. It's also the list of suspects, from which she chalks and the verdict judges your luck, and that the telling bolt that she calls "the twin" is the right one.
 
-These are **checked by the compiler.** No code outside rules/ can read a market's hidden bolts. Outside that folder, only play.stet may make an exit or a stride, replay a save or ask for the unveiled bolts, so a view can't try its luck in a copy of the game. Nor can the page call a function that's added to market.stet, unless package.stet is changed to allow it.
+These are **checked by the compiler.** No code outside rules/ can read a market's hidden bolts. Outside that folder, only play.stet may make an exit or a stride, replay a save or ask for the unveiled bolts, so a view can't try its luck in a copy of the game. Nor can the page call a function that's added to market.stet, unless package.stet is changed to allow it. And `ledger.record`, which saves the games, can be reached only by an exit, a stride, chalk, the niece's advice or a wash.
 
 These are **checked at run time.** A market's number has to be from 1 to 999999, whether it's typed, in a link or in a save. A saved game is played again through the rules, and any move that they refuse is left out.
 
@@ -89,7 +89,12 @@ These are **only tested:**
 - **Checking your chalk.** The ticket's cases are read back from the page, both the rings and the line. So are the switch's keys and touch, when it goes off, that a walk's outcome isn't used before its end, and that checking changes no chalk, exit, cloth, route, answer or price. A ring's color was checked only by eye, and the line's announcement only by its `status` role.
 - **A tap on a dot** is accepted exactly when some way to a gate passes it, and takes the shortest. That's compared with a list of all the ways out, from every route of up to six avenues and from generated longer ones.
 - **Another tab leaves your cloth, route and suspect alone,** while they can be used. A second tab does each pair of six things, and the first is checked after each.
-- **Controls aren't hidden.** Her greetings and protests cover none, at four widths. The panel's controls are in sight when Tab reaches them, in four windows.
+- **A tab that makes no move undoes none.** An exit, a stride, a cross and a wash are each tried against ten ways of browsing, in a tab that never hears of the move and whose saves arrive last. test/tabs.mjs also makes an exit while a real tab is held still in the middle of its load.
+- **A tab that returns** shows its market as it was last left, after six kinds of change. test/tabs.mjs tries a wash on a real tab that's frozen, and on one that Back returns to. A game that was dropped from the 200, or that can't be saved, has to stay on the screen.
+- **A walk is in sight.** Two exits, a stride and the verdict are watched in four short windows, with and without reduced motion. An exit is checked at its start and end in 40 windows, on either side of each change of layout. In two, the square has to stay in one place until the walk ends, whether or not she's going to cry.
+- **A double click or tap on a question** leaves the page and the save as a single one does, even if it lands on a dot or on a button that has scrolled there. One on "Storm off" presses nothing on the square.
+- **Controls aren't hidden.** Her greetings and protests cover none, in five windows. The panel's controls are in sight when Tab reaches them, in five.
+- **The site works in a subfolder.** The scripts serve it from one, and fail if the page asks for a file that isn't there, or if the icon doesn't load.
 - **The notebook, the stalls' notes and the dye** are read back from the page for eleven exits across the three squares. The trail's end is also checked for every avenue on which she can cry, in each direction and each exit's lane.
 - **Every exit's number can be read** while you stand by the queen, and no mark touches a stall's name, its notes or a dot. That's measured in Chromium at two widths, with a game's exits all ending at each avenue and gate in turn, and for 24 mixed games. In the same games, with both look-alikes crossed out everywhere, no such cross touches a name, a note, a number or a dot. Nor would a ring about any bolt's cross at any stall.
 - **The page gives nothing else away.** In each square, two markets that sound alike but hide their bolts differently are played side by side. Until the stride has been walked, they have to show the same words and labels. test/secrecy.mjs also compares their whole markup, with every attribute and inline style, and each note that's played, after every click and frame, and asks Zuzu about every telling bolt at every stall. It plays with all of those crossed out, and "Check my chalk" on. That leaves out only the skyline and the harmless bolts' prints, which differ between seeds. Another test checks that a bolt's place on the public list says nothing of its stall. Zuzu is given only that list and the exits, even after the stride, and your chalk when she checks it. Anyone who runs the code can still work the deal out from the seed.
@@ -104,7 +109,7 @@ It's written in Stet, whose pages are experimental, and it has only been tried i
 
     stet run --watch       # serves the page, and shows each change that you save
     stet test              # runs the tests, some of them in Chromium
-    stet test --scripts    # also runs test/secrecy.mjs, which needs `chromium` on the PATH
+    stet test --scripts    # also runs the scripts in test/, which need `chromium` on the PATH
     stet prove             # proves the claims
     stet release           # writes the site to site/dist
 

@@ -454,6 +454,8 @@ test "a game that can't be saved stays on the screen, in a market that was washe
   tab.set_storage_full(true)
   rehearse(tab, "violet fans", past_fatou)
   tab.set_storage_full(false)
+  browse(tab, :look_away)
+  expect tab.is_visible("4 exits left")
   while_away(tab, other => {
     other.visit("/#noon-1")
     for step in ["Dusk", "Chalk out Ama"] { other.click(step) }
