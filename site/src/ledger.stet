@@ -1,6 +1,5 @@
 // The markets that have been visited in this browser.
 import storage
-import tab as this_tab
 import ./rules/history
 import ./rules/market { Seed }
 import ./rules/openings { Opening }
@@ -22,10 +21,11 @@ pub var outside_changes = 0
 
 // A browser may not tell a tab of what was saved while it was frozen.
 task catch_up {
-  run while this_tab.visible
-
-  @visits.read_again()
-  @opened_since.read_again()
+  loop {
+    await Window.wait_for(["visibilitychange"])
+    @visits.read_again()
+    @opened_since.read_again()
+  }
 }
 
 // What the last move in this market left, if that's remembered.
