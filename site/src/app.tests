@@ -3,8 +3,8 @@ import ./names
 import ./rules/squares { Square }
 import ./rules/vector { Vector }
 import ./steps {
-  open_noon, past_fatou, place_of, rehearse, round_by_the_east, set_off, stalls_with, stride_to,
-  traced,
+  click_all, open_noon, past_fatou, place_of, rehearse, round_by_the_east, set_off, stalls_with,
+  stride_to, traced,
 }
 
 with test_tabs
@@ -70,11 +70,8 @@ test "her protest names both stalls, and she says nothing if she lets you go" {
 
 test "second thoughts keep the route and the chalk, but not the suspect" {
   tab = open_noon()
-  for step in ["Chalk out Ama", "Chalk out Ife", "Chalk out Ama", "Pass between Bisi and Coco"] {
-    tab.click(step)
-  }
-
-  for step in ["I know who has the twin", "Suspect Dede", "Not yet"] { tab.click(step) }
+  click_all(tab, ["Chalk out Ama", "Chalk out Ife", "Chalk out Ama", "Pass between Bisi and Coco"])
+  click_all(tab, ["I know who has the twin", "Suspect Dede", "Not yet"])
   expect stalls_with(tab, ".chalk") == [8] and traced(tab) == [(2, 0), (2, 1)]
   tab.click("I know who has the twin")
   expect tab.is_disabled("Stride to …")

@@ -1,7 +1,8 @@
 import json
 import test_tabs { BrowserTab, becomes_true, css, open_blank_tab, open_tab, role, wait }
 import ./steps {
-  open_noon, past_fatou, rehearse, round_by_the_east, set_off, stalls_with, stride_to, traced,
+  click_all, open_noon, past_fatou, rehearse, round_by_the_east, set_off, stalls_with, stride_to,
+  traced,
 }
 
 with test_tabs
@@ -70,7 +71,7 @@ test "two tabs on one market share its exits" {
 
 test "chalk in another tab leaves your route and your cloth alone" {
   (one, other) = (open_noon(), open_noon())
-  for step in ["Pick up violet fans", "Pass between Bisi and Coco"] { one.click(step) }
+  click_all(one, ["Pick up violet fans", "Pass between Bisi and Coco"])
   other.click("Chalk out Ama")
   expect stalls_with(one, ".chalk") == [0]
   expect traced(one) == [(2, 0), (2, 1)]
@@ -168,7 +169,7 @@ fn finished_noon(seed: Int) -> Text { `{"square": "noon", "accused": 0, "seed": 
 test "200 played markets are remembered, and one more forgets the one that was left longest ago" {
   tab = open_with(List.filled_by(200, i => finished_noon(i + 1)), "/#noon-1")
   tab.visit("/#noon-201")
-  for step in ["Leave by Kola Gate", "An outrage! Storm off"] { tab.click(step) }
+  click_all(tab, ["Leave by Kola Gate", "An outrage! Storm off"])
   for (seed, is_finished) in [(201, false), (1, true), (3, true), (200, true), (2, false)] {
     tab.visit("/#noon-{seed}")
     expect tab.is_visible(css(".verdict")) == is_finished
@@ -195,7 +196,7 @@ test "a square's last market, once forgotten, is still its button's and stays in
   // It's as if the others had all been opened since.
   one.store(:local, "opened", none)
   other = open_tab("/#dusk-1")
-  for step in ["Chalk out Ama", "Chalk out Ama"] { other.click(step) }
+  click_all(other, ["Chalk out Ama", "Chalk out Ama"])
   expect one.count(css(".heard")) == 3
   other.click("Morning")
   expect other.address() == "/#morning-2027" and other.count(css(".heard")) == 0
@@ -221,7 +222,7 @@ const chosen: List<Text> = ["Pick up violet fans", "Suspect Dede"]
 // One tab has a cloth, a route and a suspect, while a second is busy with the same market.
 fn expect_only_progress_to_be_shared(doings: [Elsewhere]) {
   (one, other) = (open_noon(), open_noon())
-  for step in ["Pass between Bisi and Coco", "I know who has the twin"] + chosen { one.click(step) }
+  click_all(one, ["Pass between Bisi and Coco", "I know who has the twin"] + chosen)
   var exits = 0, keeps_route = true, keeps_choices = true
   for doing in doings {
     match doing {
@@ -301,12 +302,10 @@ test "an exit and a cross that are made while another tab loads are kept" {
   open_tab("/#dusk-1").close()
   lagging = open_lagging(tab)
   tab.click("Chalk out Ama")
-  for step in [
+  click_all(tab, [
     "Pass between Bisi and Coco", "Pass between Fatou and Gifty", "Pass between Fatou and Jojo",
     "Pass between Ife and Jojo", "Leave by Drum Gate", "An outrage! Storm off", "Hurry",
-  ] {
-    tab.click(step)
-  }
+  ])
 
   address = each("/#morning-1", "/#noon-6")
   save_late(lagging, tab, () => lagging.visit(address))
@@ -339,7 +338,7 @@ fn browse(tab: BrowserTab, way: Browsing) {
     }
     :look_around => {
       steps.ask_about(tab, "Ama")
-      for step in ["Dusk", "Morning"] { tab.click(step) }
+      click_all(tab, ["Dusk", "Morning"])
     }
   }
 }
@@ -354,7 +353,7 @@ test "no move is undone by a tab that makes none, however late it is to hear of 
   tab = steps.open_saved(if progress == :wash { "/#noon-2027" } else { "/#noon-1" })
   lagging = open_lagging(tab)
   before = game_on(tab)
-  for step in progress.steps { tab.click(step) }
+  click_all(tab, progress.steps)
   if progress == :stride { wait(5s) }
   played = game_on(tab)
   expect played != before
@@ -382,7 +381,7 @@ fn while_away(tab: BrowserTab, steps: fn(BrowserTab)) {
 
 test "a tab that was away shows a wash, and doesn't bring the washed game back" {
   tab = steps.open_after_three_exits()
-  for step in ["Chalk out Fatou", "Check my chalk"] { tab.click(step) }
+  click_all(tab, ["Chalk out Fatou", "Check my chalk"])
   expect tab.count(css(".ring")) == 1
   while_away(tab, other => {
     other.visit("/#noon-1")
@@ -458,7 +457,7 @@ test "a game that can't be saved stays on the screen, in a market that was washe
   expect tab.is_visible("4 exits left")
   while_away(tab, other => {
     other.visit("/#noon-1")
-    for step in ["Dusk", "Chalk out Ama"] { other.click(step) }
+    click_all(other, ["Dusk", "Chalk out Ama"])
   })
 
   expect tab.is_visible("4 exits left") and tab.has_text(role(:alert), "saved")

@@ -1,5 +1,5 @@
 import test_tabs { css, wait }
-import ./steps { open_noon, past_fatou, set_off }
+import ./steps { click_all, open_noon, past_fatou, set_off }
 
 type Listener {}
 
@@ -40,7 +40,7 @@ test "her tune is played once for each cry, as she cries, and never when she let
   expect tab.texts(css(".heard"))[1] == "Let you go. Silent at Ama, Bisi, Coco, Efua, Fatou."
 
   // This exit begins while she's still crying.
-  for step in past_fatou + ["An outrage! Storm off"] { tab.click(step) }
+  click_all(tab, past_fatou + ["An outrage! Storm off"])
   wait(6s)
   tab.reload()
   expect tunes() == List.filled(3, cry)
@@ -60,10 +60,7 @@ test "with sound off, nothing is played" {
 test "the verdict's tune waits until the stride has been walked" {
   (rival, tune) = each(("Fatou", fanfare), ("Jojo", lament))
   tab = open_noon()
-  for step in ["Sound", "I know who has the twin", "Suspect {rival}", "Stride to {rival}"] {
-    tab.click(step)
-  }
-
+  click_all(tab, ["Sound", "I know who has the twin", "Suspect {rival}", "Stride to {rival}"])
   while tab.count(css(".verdict")) == 0 {
     expect tunes().is_empty()
     wait(100ms)

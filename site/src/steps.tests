@@ -75,9 +75,13 @@ pub const round_by_the_east: List<Text> = [
   "Pass between Gifty and Kemi", "Pass between Fatou and Jojo", "Leave by Drum Gate",
 ]
 
+pub fn click_all(tab: BrowserTab, targets: [Text]) {
+  for target in targets { tab.click(target) }
+}
+
 pub fn set_off(tab: BrowserTab, cloth: Str, steps: [Text]) {
   tab.click("Pick up {cloth}")
-  for step in steps { tab.click(step) }
+  click_all(tab, steps)
   tab.click("An outrage! Storm off")
 }
 
@@ -129,7 +133,7 @@ pub fn open_dusk_seven() -> BrowserTab {
   tab = open_tab("/#dusk-7")
   tab.set_frame_rate(10)
   for _ in 0..2 {
-    for step in ["Ask your niece", "An outrage! Storm off", "Hurry"] { tab.click(step) }
+    click_all(tab, ["Ask your niece", "An outrage! Storm off", "Hurry"])
   }
 
   tab

@@ -1,5 +1,5 @@
 import test_tabs { css, wait }
-import ./steps { open_noon, past_fatou, round_by_the_east, set_off }
+import ./steps { click_all, open_noon, past_fatou, round_by_the_east, set_off }
 
 with test_tabs
 
@@ -44,7 +44,7 @@ test "with reduced motion, a cry isn't cut short by the one before it" {
   tab.set_reduced_motion(true)
   set_off(tab, "violet fans", past_fatou)
   wait(2s)
-  for step in past_fatou + ["An outrage! Storm off"] { tab.click(step) }
+  click_all(tab, past_fatou + ["An outrage! Storm off"])
   wait(1s)
   expect tab.count(css(".crying")) == 1
 }
@@ -55,7 +55,7 @@ test "each cry lasts as long, however its walk ended and however soon it follows
   tab = open_noon()
   tab.set_reduced_motion(is_reduced)
   for pause in [500ms, 2s, 3s, 2s] {
-    for step in past_fatou + ["An outrage! Storm off"] { tab.click(step) }
+    click_all(tab, past_fatou + ["An outrage! Storm off"])
     if not is_reduced { tab.click("Hurry") }
     wait(pause)
     expect (tab.count(css(".crying")) == 1) == (pause < 2400ms)

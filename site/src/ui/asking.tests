@@ -1,8 +1,8 @@
 import test_tabs { BrowserTab, becomes_true, css, open_blank_tab, open_tab, wait }
 import ../rules/vector { Vector }
 import ../steps {
-  ask_about, crosses, open_after_three_exits, open_dusk_seven, open_noon, open_saved, past_fatou,
-  press_twice, rehearse, set_off, stalls_with, stride_to, traced, zuzu_says,
+  ask_about, click_all, crosses, open_after_three_exits, open_dusk_seven, open_noon, open_saved,
+  past_fatou, press_twice, rehearse, set_off, stalls_with, stride_to, traced, zuzu_says,
 }
 
 with test_tabs
@@ -124,7 +124,7 @@ test "she says why Mansa is ruled out, and her answers are the same after the st
   expect before[0].contains("indigo suns would have to be at Bisi or Coco, and also at Hawa")
   expect before[1].ends_with(": the twin at Coco, indigo suns at Hawa and turquoise fish at Ama.")
   expect before[2].starts_with("Turquoise fish can’t be at Hawa, by exit 2.")
-  for step in ["I know who has the twin", "Suspect Mansa", "Stride to Mansa"] { tab.click(step) }
+  click_all(tab, ["I know who has the twin", "Suspect Mansa", "Stride to Mansa"])
   expect finding(tab).is_empty() and tab.is_disabled("Ask about a stall")
   wait(10s)
   expect stalls_with(tab, ".radiance") == [7] and answers_at_dusk(tab) == before
@@ -134,7 +134,7 @@ test "she says why Mansa is ruled out, and her answers are the same after the st
 
 test "asking keeps your cloth and route, can't be done on a walk, and ends at another tab's exit" {
   tab = open_noon()
-  for step in ["Pick up violet fans"] + past_fatou + ["Work on scarlet cowries"] { tab.click(step) }
+  click_all(tab, ["Pick up violet fans"] + past_fatou + ["Work on scarlet cowries"])
   route = traced(tab)
   ask_about(tab, "Ama")
   expect_placing(
@@ -143,7 +143,7 @@ test "asking keeps your cloth and route, can't be done on a walk, and ends at an
     "the twin at Bisi, emerald fans at Coco and scarlet cowries at Ama",
   )
   expect tab.attribute("Pick up violet fans", "aria-pressed") == "true" and traced(tab) == route
-  for step in ["Ask about a stall", "An outrage! Storm off"] { tab.click(step) }
+  click_all(tab, ["Ask about a stall", "An outrage! Storm off"])
   expect finding(tab).is_empty() and tab.is_disabled("Ask about a stall")
   expect not tab.is_visible("Ask about Ama")
   expect becomes_true(10s, () => tab.is_enabled("Ask about a stall"))
@@ -172,7 +172,7 @@ test "her answer stands until something that's meant to end it" {
   tab = open_noon()
   rehearse(tab, "violet fans", past_fatou)
   ask_about(tab, "Bisi")
-  for step in doing.steps { tab.click(step) }
+  click_all(tab, doing.steps)
   for part in [".answer", "#stall-1 .asked", ".notebook [aria-pressed=true]"] {
     expect tab.is_visible(css(part)) == doing.is_kept
   }
@@ -181,7 +181,7 @@ test "her answer stands until something that's meant to end it" {
 test "another tab's chalk, advice and questions leave her answer, but not its stride or its wash" {
   (one, other) = (open_noon(), open_noon())
   ask_about(one, "Ama")
-  for step in ["Chalk out Ama", "Ask your niece", "Work on emerald fans"] { other.click(step) }
+  click_all(other, ["Chalk out Ama", "Ask your niece", "Work on emerald fans"])
   ask_about(other, "Bisi")
   expect finding(one) == ["The twin could be at Ama."]
   stride_to(other, "Fatou")
@@ -206,7 +206,7 @@ test "an answer and a verdict about dusk's last stall don't follow you to a smal
 
 test "a question leaves your suspect alone" {
   tab = open_noon()
-  for step in ["I know who has the twin", "Suspect Dede"] { tab.click(step) }
+  click_all(tab, ["I know who has the twin", "Suspect Dede"])
   ask_about(tab, "Ama")
   expect finding(tab) == ["The twin could be at Ama."] and tab.is_enabled("Stride to Dede")
 }
@@ -254,14 +254,14 @@ test "a double click or tap asks once and chalks nothing, and a later one chalks
   wait(1s)
   if is_by_touch { tab.tap(fatou) } else { tab.click(fatou) }
   expect crosses(tab) == ["Fatou: the twin"]
-  for step in ["Dismiss her answer", "Ask about a stall"] { tab.click(step) }
+  click_all(tab, ["Dismiss her answer", "Ask about a stall"])
   press_twice(tab, fatou, is_by_touch)
   expect finding(tab) == ["The twin must be at Fatou."] and crosses(tab) == ["Fatou: the twin"]
 }
 
 test "a double click on the stall that you ask about leaves your suspect alone" {
   tab = open_after_three_exits()
-  for step in ["I know who has the twin", "Suspect Ama", "Ask about a stall"] { tab.click(step) }
+  click_all(tab, ["I know who has the twin", "Suspect Ama", "Ask about a stall"])
   tab.double_click("Ask about Lami")
   expect finding(tab) == ["The twin can’t be at Lami, by exits 1 and 3."]
   expect tab.is_enabled("Stride to Ama")
@@ -276,15 +276,13 @@ test "wherever its second press lands, a double press leaves the page as a singl
   tab = open_noon()
   tab.resize(width, height)
   tab.set_frame_rate(4)
-  for step in ["Chalk out Bisi", "Leave by Salt Gate"] { tab.click(step) }
-  if is_choosing {
-    for step in ["I know who has the twin", "Suspect Coco"] { tab.click(step) }
-  }
+  click_all(tab, ["Chalk out Bisi", "Leave by Salt Gate"])
+  if is_choosing { click_all(tab, ["I know who has the twin", "Suspect Coco"]) }
 
   for (rival, inset) in [("Ama", 0.5), ("Fatou", 0.12), ("Lami", 0.88)] {
     ask_about(tab, rival)
     once = (tab.screen(), tab.stored(:local, "visits"))
-    for step in ["Dismiss her answer", "Ask about a stall"] { tab.click(step) }
+    click_all(tab, ["Dismiss her answer", "Ask about a stall"])
     press_twice(tab, "Ask about {rival}", is_by_touch, inset: inset)
     expect (tab.screen(), tab.stored(:local, "visits")) == once
     wait(1s)

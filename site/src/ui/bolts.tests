@@ -1,21 +1,21 @@
 import test_tabs { BrowserTab, css, open_tab }
-import ../steps { crosses, open_noon, open_saved, past_fatou, rehearse, stride_to, traced }
+import ../steps {
+  click_all, crosses, open_noon, open_saved, past_fatou, rehearse, stride_to, traced,
+}
 
 with test_tabs
 
 fn chosen(tab: BrowserTab) -> List<Text> { tab.texts(css(".bolts [aria-pressed=true]")) }
 
 fn draw_four_crosses(tab: BrowserTab) {
-  for step in [
+  click_all(tab, [
     "Chalk out Ama",
     "Work on emerald fans",
     "Chalk out emerald fans at Ama",
     "Chalk out emerald fans at Bisi",
     "Work on scarlet cowries",
     "Chalk out scarlet cowries at Lami",
-  ] {
-    tab.click(step)
-  }
+  ])
 }
 
 const lookalike_crosses: List<Text> = [
@@ -60,10 +60,7 @@ test "two tabs that take turns to chalk one stall keep each other's crosses" {
 
 test "the chosen bolt and the cloth in hand leave each other alone" {
   tab = open_noon()
-  for step in ["Pick up violet fans", "Pass between Bisi and Coco", "Work on scarlet cowries"] {
-    tab.click(step)
-  }
-
+  click_all(tab, ["Pick up violet fans", "Pass between Bisi and Coco", "Work on scarlet cowries"])
   expect tab.attribute("Pick up violet fans", "aria-pressed") == "true"
   expect traced(tab) == [(2, 0), (2, 1)]
   rehearse(tab, "emerald fish", ["Leave by Kola Gate"])
@@ -73,10 +70,7 @@ test "the chosen bolt and the cloth in hand leave each other alone" {
 
 test "a market with only a look-alike's chalk is remembered, and opens with the twin chosen" {
   tab = open_noon()
-  for step in ["Work on scarlet cowries", "Chalk out scarlet cowries at Lami", "Morning"] {
-    tab.click(step)
-  }
-
+  click_all(tab, ["Work on scarlet cowries", "Chalk out scarlet cowries at Lami", "Morning"])
   expect chosen(tab) == ["the twin"] and crosses(tab).is_empty()
   for address in ["/#noon-2", "/#noon-1"] { tab.visit(address) }
   expect crosses(tab) == ["Lami: scarlet cowries"]

@@ -1,8 +1,8 @@
 import test_tabs { BrowserTab, css, open_blank_tab, role, wait }
 import ../names
 import ../steps {
-  middle, ring_reach, stalls_with, ask_about, crosses, open_after_three_exits, open_noon, rehearse,
-  set_off, stride_to, three_exits, traced, zuzu_says,
+  ask_about, click_all, crosses, middle, open_after_three_exits, open_noon, rehearse, ring_reach,
+  set_off, stalls_with, three_exits, traced, zuzu_says,
 }
 
 with test_tabs
@@ -35,10 +35,6 @@ fn expect_off(tab: BrowserTab) {
 
 fn expect_gone(tab: BrowserTab) {
   expect not tab.is_visible(check) and line(tab).is_empty() and rings(tab).is_empty()
-}
-
-fn click_all(tab: BrowserTab, targets: [Text]) {
-  for target in targets { tab.click(target) }
 }
 
 test "only the wrong cross is ringed, until it's rubbed away" {

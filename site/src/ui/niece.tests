@@ -1,5 +1,5 @@
 import test_tabs { css, open_tab }
-import ../steps { open_noon, rehearse, stalls_with, stride_to }
+import ../steps { click_all, open_noon, rehearse, stalls_with, stride_to }
 
 with test_tabs
 
@@ -9,7 +9,7 @@ test "doing just what your niece says wins without luck" {
   tab = open_tab("/#{square}-1")
   tab.click("Ask your niece")
   while tab.is_enabled("An outrage! Storm off") {
-    for button in ["An outrage! Storm off", "Hurry", "Ask your niece"] { tab.click(button) }
+    click_all(tab, ["An outrage! Storm off", "Hurry", "Ask your niece"])
   }
 
   expect tab.is_visible("Auntie, you’ve heard enough. It can only be {rival}!")

@@ -1,5 +1,5 @@
 import test_tabs { BrowserTab, css, open_tab, wait }
-import ../steps { rehearse }
+import ../steps { click_all, rehearse }
 
 with test_tabs
 
@@ -31,11 +31,9 @@ test "whatever she says, in any window, her words are in sight and cover no cont
   expect_nothing_covered(tab)
 
   // This route passes every stall.
-  for junction in [7, 2, 3, 4, 18, 23, 22, 25, 24, 13, 12, 17, 26, 27, 43] {
-    tab.click(css("#junction-{junction}"))
-  }
-
-  for step in ["An outrage! Storm off", "Hurry"] { tab.click(step) }
+  junctions = [7, 2, 3, 4, 18, 23, 22, 25, 24, 13, 12, 17, 26, 27, 43]
+  click_all(tab, junctions.map(junction => css("#junction-{junction}")))
+  click_all(tab, ["An outrage! Storm off", "Hurry"])
   expect tab.count(css(".hers strong")) == 1
   expect_nothing_covered(tab)
 }

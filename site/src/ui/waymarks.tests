@@ -1,5 +1,5 @@
 import test_tabs { css }
-import ../steps { open_noon, pixel, point_at_corner, traced }
+import ../steps { click_all, open_noon, pixel, point_at_corner, traced }
 
 with test_tabs
 
@@ -17,14 +17,11 @@ test "a route is traced by clicks, taken back and rubbed out" {
 
 test "a dead end is refused, with a reason" {
   tab = open_noon()
-  for step in [
+  click_all(tab, [
     "Go round the outside of Bisi",
     "Pass between Ama and Bisi",
     "Pass between Ama and Efua",
-  ] {
-    tab.click(step)
-  }
-
+  ])
   tab.click("Head for corner 2")
   expect tab.has_text(css(".prompt"), "Not that way.")
   expect traced(tab) == [(2, 0), (1, 0), (1, 1), (0, 1)]
@@ -110,7 +107,7 @@ test "Enter takes a step, and moves the focus to the next choice" {
 
 test "you're warned of a route that would waste an exit" {
   tab = open_noon()
-  for step in ["Go round the outside of Bisi", "Go round the outside of Ama"] { tab.click(step) }
+  click_all(tab, ["Go round the outside of Bisi", "Go round the outside of Ama"])
   tab.press_in("Leave by Kola Gate", "enter")
   expect tab.texts(css(".prompt"))
     == ["This way to Kola Gate never passes between two stalls, so you’d learn nothing."]
