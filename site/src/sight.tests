@@ -1,6 +1,6 @@
 // A walk has to be seen from its start to its end, in any window, without the player's scrolling.
 import test_tabs { BoundingBox, BrowserTab, css, open_blank_tab, wait }
-import ./steps { click_all, middle, past_fatou, set_off, three_exits }
+import ./steps { begin_stride, middle, past_fatou, set_off, three_exits }
 
 with test_tabs
 
@@ -47,7 +47,7 @@ test "in a short window, her cry, a silent exit, the stride and the verdict are 
   watch_walk(tab, window)
   expect_in_sight(tab, window, [".figure", ".aside"])
 
-  click_all(tab, ["I know who has the twin", "Suspect Fatou", "Stride to Fatou"])
+  begin_stride(tab, "Fatou")
   watch_walk(tab, window)
   expect_in_sight(tab, window, [".figure", ".hers", ".verdict h2"])
   expect tab.texts(css(".price strong")) == ["43,000 francs"]
@@ -70,7 +70,7 @@ test "in any window, all of the square and all that's said are in sight while yo
     expect_in_sight(tab, (width, height), [".figure", ".ending:last-of-type", ".hers"])
   }
 
-  click_all(tab, ["I know who has the twin", "Suspect Lami", "Stride to Lami"])
+  begin_stride(tab, "Lami")
   tab.resize(width, heights[0])
   wait(10s)
   expect_in_sight(tab, (width, heights[0]), [".verdict h2"])

@@ -1,5 +1,5 @@
 import test_tabs { css, wait }
-import ./steps { click_all, open_noon, past_fatou, set_off }
+import ./steps { begin_stride, click_all, open_noon, past_fatou, set_off }
 
 type Listener {}
 
@@ -60,7 +60,8 @@ test "with sound off, nothing is played" {
 test "the verdict's tune waits until the stride has been walked" {
   (rival, tune) = each(("Fatou", fanfare), ("Jojo", lament))
   tab = open_noon()
-  click_all(tab, ["Sound", "I know who has the twin", "Suspect {rival}", "Stride to {rival}"])
+  tab.click("Sound")
+  begin_stride(tab, rival)
   while tab.count(css(".verdict")) == 0 {
     expect tunes().is_empty()
     wait(100ms)

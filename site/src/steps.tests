@@ -57,9 +57,12 @@ pub fn middle(box: BoundingBox) -> Vector {
 // How far a ring's stroke reaches from its middle, in the picture's units.
 pub const ring_reach = 30.0
 
+// How many pixels one of the picture's units takes.
+pub fn picture_scale(tab: BrowserTab) -> F64 { tab.bounding_box(css(".scene")).width / 1100.0 }
+
 // A corner of the noon square, in pixels from the top left of the picture.
 pub fn pixel(tab: BrowserTab, x: Int, y: Int) -> (F64, F64) {
-  scale = tab.bounding_box(css(".scene")).width / 1100.0
+  scale = picture_scale(tab)
   (F64(140 + 205 * x) * scale, F64(280 + 183 * y) * scale)
 }
 
@@ -111,10 +114,12 @@ pub fn unveiled_bolts(tab: BrowserTab) -> List<Text?> {
   List.filled_by(tab.count(css(".bolt")), i => tab.attribute(css("#stall-{i} .bolt"), "data-print"))
 }
 
+pub fn begin_stride(tab: BrowserTab, rival: Str) {
+  click_all(tab, ["I know who has the twin", "Suspect {rival}", "Stride to {rival}"])
+}
+
 pub fn stride_to(tab: BrowserTab, rival: Str) {
-  tab.click("I know who has the twin")
-  tab.click("Suspect {rival}")
-  tab.click("Stride to {rival}")
+  begin_stride(tab, rival)
   expect tab.count(css(".bolt, .verdict")) == 0
   wait(5s)
 }

@@ -1,16 +1,12 @@
+import ./helpers { FewSeeds, one_short_of_the_limit }
 import ./squares { Square }
 
-// With so few seeds, steps often come back to a market.
-type FewSeeds = Int where 1 <= it <= 4
 type Step { square: Square, seed: FewSeeds, is_chalked: Bool }
 
 test "near the limit, each square keeps its last market, and no other unplayed one" (
   steps: List<Step>,
 ) {
-  var visits = List.filled_by(199, i => {
-    Visit { square: if i == 0 { :dusk } else { :noon }, seed: i + 1, chalked: [0] }
-  })
-
+  var visits = one_short_of_the_limit()
   var last_seeds: List<Int?> = [none, 199, 1]
   for step in steps {
     chalked: List<Int> = if step.is_chalked { [0] } else { [] }

@@ -1,16 +1,12 @@
+import ./helpers { FewSeeds, one_short_of_the_limit }
 import ./history
 
-// With so few seeds, steps often come back to a market.
-type FewSeeds = Int where 1 <= it <= 4
 type Step { square: Square, seed: FewSeeds, is_move: Bool }
 
 test "near the limit, an opening that's noted apart counts as if it had been saved at once" (
   steps: List<Step>,
 ) {
-  var visits = List.filled_by(199, i => {
-    Visit { square: if i == 0 { :dusk } else { :noon }, seed: i + 1, chalked: [0] }
-  })
-
+  var visits = one_short_of_the_limit()
   var at_once = copy visits, opened = List<Opening>()
   for step in steps {
     (square, seed) = (step.square, step.seed)

@@ -1,8 +1,9 @@
 import test_tabs { BrowserTab, becomes_true, css, open_blank_tab, open_tab, wait }
 import ../rules/vector { Vector }
 import ../steps {
-  ask_about, click_all, crosses, open_after_three_exits, open_dusk_seven, open_noon, open_saved,
-  past_fatou, press_twice, rehearse, set_off, stalls_with, stride_to, traced, zuzu_says,
+  ask_about, begin_stride, click_all, crosses, open_after_three_exits, open_dusk_seven, open_noon,
+  open_saved, past_fatou, press_twice, rehearse, set_off, stalls_with, stride_to, three_exits,
+  traced, zuzu_says,
 }
 
 with test_tabs
@@ -85,14 +86,7 @@ test "just her evidence is picked out, in place of an entry of your own" {
 
 test "two exits in silence can leave a look-alike just one stall" {
   tab = open_noon()
-  rehearse(tab, "emerald fish", [
-    "Go round the outside of Bisi", "Pass between Ama and Bisi", "Pass between Efua and Fatou",
-    "Pass between Efua and Ife", "Leave by Kola Gate",
-  ])
-  rehearse(tab, "emerald fish", [
-    "Go round the outside of Coco", "Pass between Coco and Dede", "Pass between Gifty and Hawa",
-    "Pass between Kemi and Lami", "Leave by River Gate",
-  ])
+  for (cloth, steps) in three_exits[..2] { rehearse(tab, cloth, steps) }
   expect tab.texts(css(".heard strong")) == ["Let you go.", "Let you go."]
   ask_about(tab, "Jojo")
   expect finding(tab) == ["The twin can’t be at Jojo, by exits 1 and 2."]
@@ -124,7 +118,7 @@ test "she says why Mansa is ruled out, and her answers are the same after the st
   expect before[0].contains("indigo suns would have to be at Bisi or Coco, and also at Hawa")
   expect before[1].ends_with(": the twin at Coco, indigo suns at Hawa and turquoise fish at Ama.")
   expect before[2].starts_with("Turquoise fish can’t be at Hawa, by exit 2.")
-  click_all(tab, ["I know who has the twin", "Suspect Mansa", "Stride to Mansa"])
+  begin_stride(tab, "Mansa")
   expect finding(tab).is_empty() and tab.is_disabled("Ask about a stall")
   wait(10s)
   expect stalls_with(tab, ".radiance") == [7] and answers_at_dusk(tab) == before

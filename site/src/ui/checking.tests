@@ -1,8 +1,8 @@
 import test_tabs { BrowserTab, css, open_blank_tab, role, wait }
 import ../names
 import ../steps {
-  ask_about, click_all, crosses, middle, open_after_three_exits, open_noon, rehearse, ring_reach,
-  set_off, stalls_with, three_exits, traced, zuzu_says,
+  ask_about, click_all, crosses, middle, open_after_three_exits, open_noon, picture_scale, rehearse,
+  ring_reach, set_off, stalls_with, three_exits, traced, zuzu_says,
 }
 
 with test_tabs
@@ -205,7 +205,7 @@ test "on a phone, a ring is drawn about its own cross, in the room that's left f
   hear_of_kemi(tab)
   click_all(tab, ["Work on the twin", "Chalk out Fatou", check])
   tab.resize(390, 800)
-  unit = tab.bounding_box(css(".scene")).width / 1100.0
+  unit = picture_scale(tab)
   for cross in ["#stall-5 .chalk > path", "#stall-10 .lookalike > circle"] {
     at = middle(tab.bounding_box(css(cross)))
     ring = tab.bounding_box(css("{cross.cut(' ').0} .ring"))

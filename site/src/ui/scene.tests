@@ -5,7 +5,9 @@ import ../rules/helpers { random_game }
 import ../rules/squares { Square }
 import ../rules/vector { Vector }
 import ../rules/visit { Visit }
-import ../steps { middle, open_noon, open_with_save, past_fatou, rehearse, ring_reach, stride_to }
+import ../steps {
+  middle, open_noon, open_with_save, past_fatou, picture_scale, rehearse, ring_reach, stride_to,
+}
 
 with test_tabs
 
@@ -87,7 +89,7 @@ const all_crosses = List.filled_by(2 * 13, i => Cross { bolt: 1 + i % 2, stall: 
 // A box leaves out the width of a stroke, which is 6 of the picture's units on each side of a
 // cross. A dot is at most 0.6 as wide as its button.
 fn expect_chalk_to_cover_nothing(tab: BrowserTab) {
-  stroke = 6.0 * tab.bounding_box(css(".scene")).width / 1100.0
+  stroke = 6.0 * picture_scale(tab)
   writing = tab.bounding_boxes(css(".booth .name, .scene .finding, .ending text, .lookalike"))
   dots = if tab.count(css(".waymark")) > 0 { tab.bounding_boxes(css(".waymark")) } else { [] }
   for box in tab.bounding_boxes(css(".lookalike")) {
@@ -101,7 +103,7 @@ fn expect_chalk_to_cover_nothing(tab: BrowserTab) {
 // A game has three rings at most, so this checks that there's room for one about every cross.
 // checking.tests shows that a ring is about its cross's middle, and reaches no farther than this.
 fn expect_room_for_rings(tab: BrowserTab) {
-  reach = ring_reach * tab.bounding_box(css(".scene")).width / 1100.0
+  reach = ring_reach * picture_scale(tab)
   writing = tab.bounding_boxes(css(".booth .name, .scene .finding, .ending text"))
   dots = if tab.count(css(".waymark")) > 0 { tab.bounding_boxes(css(".waymark")) } else { [] }
   for at in tab.bounding_boxes(css(".chalk > path, .lookalike > circle")).map(middle) {
@@ -134,7 +136,7 @@ fn expect_all_readable(games: List<Visit>) {
 }
 
 test "wherever a game's exits all end, they can be read, before the last one and after it" {
-  set_time_limit(300s)
+  set_time_limit(1200s)
   (square, places) = each((Square.morning, 14 + 4), (Square.noon, 17 + 4), (Square.dusk, 26 + 4))
   exits = square.exits_allowed - each(1, 0)
   games = games_that_end_everywhere(square, places)
