@@ -1,7 +1,9 @@
 // Steps and questions that the page tests share.
+import json
 import test_tabs { BoundingBox, BrowserTab, css, open_blank_tab, open_tab, wait }
 import ./names
 import ./rules/vector { Vector }
+import ./rules/visit { Visit }
 
 pub fn open_noon() -> BrowserTab {
   tab = open_tab("/#noon-1")
@@ -20,6 +22,20 @@ pub fn open_with_save(save: Str, address: Str) -> BrowserTab {
   tab.visit(address)
   tab.set_frame_rate(10)
   tab
+}
+
+pub fn open_with_entries(entries: [Text], address: Str) -> BrowserTab {
+  open_with_save("[{entries.join(",")}]", address)
+}
+
+// The entries of saves.json.
+pub fn saved_games() -> List<Text> { json.decode<List<json.RawJson>>(saved).map(it => it.json()) }
+
+pub fn finished_noon(seed: Int) -> Text { `{"square": "noon", "accused": 0, "seed": ` + "{seed}}" }
+
+// The entries that are in the browser's storage.
+pub fn stored(tab: BrowserTab) -> List<Visit> {
+  json.decode<List<Visit>>(tab.stored(:local, "visits") else panic("nothing is saved"))
 }
 
 // The route that's drawn, as corners of the noon square's grid. rules/helpers.tests has its map.
