@@ -1,8 +1,10 @@
 // A save that can't be read, in whole or in part.
 import json
-import test_tabs { css, open_blank_tab }
+import test_tabs { css, open_blank_tab, wait }
 import ./rules/visit { Visit }
-import ./steps { open_with_entries, open_with_save, saved, saved_games, stored }
+import ./steps {
+  open_noon, open_with_entries, open_with_save, past_fatou, rehearse, saved, saved_games, stored,
+}
 
 with test_tabs
 
@@ -57,4 +59,15 @@ test "whatever else is in the list, and wherever, each game that can be read is 
   tab.click("Chalk out Ama")
   kept = stored(tab)
   expect json.decode<List<Visit>>(saved).all(game => kept.has(game))
+}
+
+test "if the opened markets can't be read, the bare address leads quietly to the last one played" {
+  tab = open_noon()
+  rehearse(tab, "violet fans", past_fatou)
+  tab.visit("/#dusk-3")
+  tab.store(:local, "opened", "[oops")
+  tab.visit("/")
+  wait(1s)
+  expect tab.address() == "/#noon-1" and tab.is_visible("4 exits left")
+  expect tab.texts(css("[data-kind], [role=alert]")).all(message => message.is_blank())
 }

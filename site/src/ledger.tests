@@ -2,8 +2,8 @@
 import json
 import test_tabs { BrowserTab, css, open_tab }
 import ./steps {
-  click_all, finished_noon, open_noon, open_with_entries, past_fatou, rehearse, saved_games,
-  set_off, stalls_with, stored, stride_to,
+  click_all, crosses, finished_noon, open_noon, open_with_entries, past_fatou, rehearse,
+  saved_games, set_off, stalls_with, stored, stride_to,
 }
 
 with test_tabs
@@ -30,6 +30,20 @@ test "the game goes on when nothing can be saved" {
   stride_to(tab, "Fatou")
   tab.click("Another noon market")
   expect tab.address() == "/#noon-2"
+}
+
+test "an exit that couldn't be saved stays when the tab returns, and is saved by the next move" {
+  tab = open_noon()
+  rehearse(tab, "violet fans", past_fatou)
+  tab.set_storage_full(true)
+  rehearse(tab, "gold cowries", past_fatou)
+  tab.hide()
+  tab.show()
+  expect tab.is_visible("3 exits left")
+  tab.set_storage_full(false)
+  tab.click("Chalk out Ama")
+  tab.reload()
+  expect tab.is_visible("3 exits left") and crosses(tab) == ["Ama: the twin"]
 }
 
 test "200 played markets are remembered, and one more forgets the one that was left longest ago" {

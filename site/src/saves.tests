@@ -1,9 +1,10 @@
 // saves.json has games as they were first saved, and here is what they meant, worked out by hand.
 // If one of these fails, people's links and saved games have changed their meaning, so mend the
 // code and not the text.
-import test_tabs { BrowserTab, css }
+import test_tabs { BrowserTab, css, open_blank_tab }
 import ./steps {
-  open_saved, open_with_save, past_fatou, rehearse, stalls_with, stride_to, unveiled_bolts,
+  click_all, crosses, open_noon, open_saved, open_with_save, past_fatou, rehearse, stalls_with,
+  stride_to, unveiled_bolts,
 }
 
 with test_tabs
@@ -94,4 +95,37 @@ test "an old save's market that was only opened, or dropped, is still its square
   expect tab.address() == "/#dusk-4" and stalls_with(tab, ".chalk") == [0, 2]
   tab.click("Noon")
   expect tab.address() == "/#noon-9" and tab.is_visible("5 exits left")
+}
+
+test "a save with an opened market, a washed one and a played one leads to each" {
+  washed = `{"square":"morning","seed":1,"is_washed":true}`
+  played = `{"square":"noon","seed":1,`
+    + `"moves":[{"cloth":{"dye":"violet","motif":"fans"},"steps":[5,3,4,20]}],`
+    + `"chalked":[1],"lookalike_chalk":[{"bolt":1,"stall":0}]}`
+  tab = open_blank_tab()
+  tab.store(:local, "opened", `[{"square":"dusk","seed":3}]`)
+  tab.store(:local, "visits", "[{washed},{played}]")
+  tab.visit("/")
+  expect tab.address() == "/#dusk-3"
+  tab.click("Morning")
+  expect tab.address() == "/#morning-1" and tab.is_visible("3 exits left")
+  tab.click("Noon")
+  expect tab.address() == "/#noon-1"
+  expect tab.texts(css(".heard")) == ["Silent at Bisi, Coco. Then cried between Bisi and Fatou."]
+  expect crosses(tab) == ["Ama: emerald fans", "Bisi: the twin"]
+}
+
+// A tab that still runs an earlier build reads what this one writes.
+test "a wash, an opened market and a game are written in the form that they've always had" {
+  tab = open_noon()
+  click_all(tab, ["Chalk out Ama", "Chalk out Ama", "Dusk", "Morning", "Chalk out Bisi", "Noon"])
+  expect tab.stored(:local, "opened") == `[{"square":"noon","seed":1}]`
+  expect tab.stored(:local, "visits")
+    == "["
+      + [
+        `{"square":"noon","seed":1,"moves":[],"chalked":[],"lookalike_chalk":[],"is_washed":true}`,
+        `{"square":"dusk","seed":1,"moves":[],"chalked":[],"lookalike_chalk":[],"is_washed":false}`,
+        `{"square":"morning","seed":1,"moves":[],"chalked":[1],"lookalike_chalk":[],"is_washed":false}`,
+      ].join(",")
+      + "]"
 }

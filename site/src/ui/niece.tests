@@ -1,5 +1,5 @@
 import test_tabs { css, open_tab }
-import ../steps { click_all, open_noon, rehearse, stalls_with, stride_to }
+import ../steps { click_all, crosses, open_noon, rehearse, stalls_with, stride_to }
 
 with test_tabs
 
@@ -38,4 +38,26 @@ test "your niece can't make up for wasted exits" {
   expect tab.has_text(css(".whisper"), "You’ll have to guess")
   stride_to(tab, "Ama")
   expect tab.is_visible("It was a fair guess, since 7 stalls could still have had it.")
+}
+
+test "before any exit, she hands you a cloth, draws a route and rubs out just the twin's chalk" {
+  tab = open_noon()
+  click_all(tab, [
+    "Work on emerald fans",
+    "Chalk out emerald fans at Ama",
+    "Work on the twin",
+    "Chalk out Bisi",
+    "Ask your niece",
+  ])
+  expect tab.texts(css(".whisper span"))
+    == ["It could be anyone. Take the emerald fish, Auntie, and go the way I’ve drawn."]
+  expect tab.attribute("Pick up emerald fish", "aria-pressed") == "true"
+  expect tab.texts(css(".prompt")) == ["This way to Salt Gate passes between 9 pairs of stalls."]
+  expect crosses(tab) == ["Ama: emerald fans"]
+}
+
+test "advice that changes no chalk saves no game" {
+  tab = open_noon()
+  tab.click("Ask your niece")
+  expect tab.is_visible(css(".whisper")) and tab.stored(:local, "visits") is none
 }

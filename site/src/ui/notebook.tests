@@ -1,7 +1,7 @@
-import test_tabs { BrowserTab, css }
+import test_tabs { BrowserTab, css, open_tab }
 import ../names
 import ../steps {
-  open_noon, open_saved, place_of, points_of, rehearse, round_by_the_east, stalls_with,
+  open_noon, open_saved, past_fatou, place_of, points_of, rehearse, round_by_the_east, stalls_with,
 }
 
 with test_tabs
@@ -54,6 +54,28 @@ test "a notebook entry picks out its own dye" {
   tab.click(css(".notebook li:first-child button"))
   expect tab.count(css(".faded")) == 0
   expect tab.texts(css(".ending")) == ["1", "2"] and tab.count(css(".rim.dye-violet")) == 1
+}
+
+test "the notebook says how to chalk, just while there's no cross" {
+  hint: List<Text> = [
+    "Tap a stall to chalk it out, once you’re sure that it hasn’t got emerald fans.",
+  ]
+  tab = open_noon()
+  rehearse(tab, "violet fans", past_fatou)
+  tab.click("Work on emerald fans")
+  expect tab.texts(css(".notebook p")) == hint
+  tab.click("Chalk out emerald fans at Ama")
+  expect tab.texts(css(".notebook p")).is_empty()
+  tab.click("Chalk out emerald fans at Ama")
+  expect tab.texts(css(".notebook p")) == hint
+}
+
+test "exits round the outside tell nothing, and after the last you're told to stride" {
+  tab = open_tab("/#morning-1")
+  for _ in 0..3 { rehearse(tab, "violet swallows", ["Leave by Kola Gate"]) }
+  expect tab.texts(css(".heard")) == List.filled(3, "Let you go.")
+  expect tab.texts(css(".prompt"))
+    == ["Nobody would believe another exit. It’s time to stride to the stall that you suspect."]
 }
 
 // Each stall that has notes, with the kind and the color of each, in order.

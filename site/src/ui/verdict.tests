@@ -86,3 +86,31 @@ test "a finished market can be shared, left for the next, or played again" {
   tab.reload()
   expect tab.is_visible("5 exits left") and tab.count(css(".bolt")) == 0
 }
+
+test "a loss doesn't lead on to a harder square, and nor does a win at dusk" {
+  always_offered: List<Text> = ["Wash the square and replay", "Dare a friend"]
+  tab = open_noon()
+  stride_to(tab, "Ama")
+  expect tab.texts(css(".whereabouts"))
+    == ["Ama had only turquoise keys. The twin was under Fatou’s counter."]
+  expect tab.texts(css(".verdict button")) == ["Another noon market"] + always_offered
+
+  tab.visit("/#dusk-7")
+  stride_to(tab, "Hawa")
+  wait(5s)
+  expect tab.texts(css(".price strong")) == ["66,000 francs"]
+  expect tab.texts(css(".verdict button")) == ["Another dusk market"] + always_offered
+  tab.click("Dare a friend")
+  expect tab.is_visible("The link to this market is copied. It doesn’t show your answer.")
+}
+
+test "a win leads on to the harder square's last market, or to the next if that's finished" {
+  (is_finished, address, left) =
+    each((false, "/#dusk-7", "3 exits left"), (true, "/#dusk-8", "5 exits left"))
+  tab = open_dusk_seven()
+  if is_finished { stride_to(tab, "Bisi") }
+  tab.click("Noon")
+  stride_to(tab, "Fatou")
+  tab.click("On to the dusk market")
+  expect tab.address() == address and tab.is_visible(left)
+}
