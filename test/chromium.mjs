@@ -39,6 +39,36 @@ function connect(chromium) {
   })
 }
 
+// This runs first in each page, and leaves helpers there for the scripts' own functions.
+function addHelpers() {
+  // A script may stop the page's clock, so this keeps the real one.
+  const realTimeout = setTimeout
+  window.pause = ms => new Promise(resolve => realTimeout(resolve, ms))
+
+  window.until = async find => {
+    for (let tries = 0; tries < 2000; tries++) {
+      if (find()) return find()
+      await pause(5)
+    }
+
+    throw new Error(`${find} never held`)
+  }
+
+  window.untilDrawn = () => until(() => document.querySelector(".booth"))
+
+  // Finds a control that can be pressed, by its label or by a selector that begins with # or [.
+  window.control = name => /^[#[]/.test(name)
+    ? document.querySelector(name)
+    : [...document.querySelectorAll("button:enabled, label")]
+      .find(it => (it.ariaLabel ?? it.textContent) === name)
+
+  // Painting the watercolor is slow, and doesn't change the markup.
+  window.skipPainting = () => {
+    document.adoptedStyleSheets = [new CSSStyleSheet()]
+    document.adoptedStyleSheets[0].replaceSync("html { display: none }")
+  }
+}
+
 // `work` is given `inProfile(use)`, which makes a browser profile with nothing saved, and gives `use`
 // a function that opens a blank tab in it. `prepare` runs in each page before the page's own script.
 export async function withChromium(prepare, work) {
@@ -60,7 +90,8 @@ export async function withChromium(prepare, work) {
     const { sessionId } = await call("Target.attachToTarget", { ...target, flatten: true })
     const send = (method, params) => call(method, params, sessionId)
     await send("Page.enable")
-    await send("Page.addScriptToEvaluateOnNewDocument", { source: `(${prepare})()` })
+    const source = `(${addHelpers})(); (${prepare})()`
+    await send("Page.addScriptToEvaluateOnNewDocument", { source })
     return {
       send,
       visit: market => send("Page.navigate", { url: `${site}#${market}` }),

@@ -32,8 +32,7 @@ const lookalikes = [
 
 // The clock moves only in `wait`, so that two walks are drawn at the same moments.
 function prepare() {
-  const realTimeout = setTimeout, timers = new Map()
-  const settle = () => new Promise(resolve => realTimeout(resolve))
+  const timers = new Map()
   let now = 0, lastId = 0
   performance.now = Date.now = () => now
   window.setTimeout = (run, ms = 0) => (timers.set(++lastId, { at: now + ms, run }), lastId)
@@ -41,23 +40,20 @@ function prepare() {
   window.clearTimeout = window.cancelAnimationFrame = id => timers.delete(id)
   window.wait = async ms => {
     for (const end = now + ms; now < end;) {
-      await settle()
+      await pause(0)
       now += 50
       for (const [id, timer] of [...timers]) if (timer.at <= now && timers.delete(id)) timer.run()
     }
 
-    await settle()
+    await pause(0)
   }
 
   window.opened = async () => {
-    while (!document.querySelector(".booth")) await settle()
+    await untilDrawn()
     await wait(200)
   }
 
-  // Painting the watercolor is slow, and doesn't change the markup.
-  document.adoptedStyleSheets = [new CSSStyleSheet()]
-  document.adoptedStyleSheets[0].replaceSync("html { display: none }")
-
+  skipPainting()
   window.notes = []
   const start = OscillatorNode.prototype.start
   OscillatorNode.prototype.start = function (when) {
@@ -75,9 +71,6 @@ async function stalls() {
 // Gives all that's drawn and played after each click and each frame, until the verdict.
 async function play({ rival, exits }) {
   const moments = []
-  const button = name => /^[#[]/.test(name)
-    ? document.querySelector(name)
-    : [...document.querySelectorAll("button")].find(it => (it.ariaLabel ?? it.textContent) === name)
   const labels = part => [...document.querySelectorAll(`${part} button`)].map(it => it.ariaLabel)
 
   // The skyline and the harmless bolts' prints are public, and do differ between the seeds.
@@ -92,7 +85,7 @@ async function play({ rival, exits }) {
   }
 
   async function click(name, isOver = () => true) {
-    button(name).click()
+    control(name).click()
     do {
       await wait(100)
       if (document.querySelector(".verdict")) return

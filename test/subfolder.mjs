@@ -5,7 +5,7 @@ import { withChromium } from "./chromium.mjs"
 
 // This runs in the page, since a browser with no window needn't ask for the icon itself.
 async function iconWidth() {
-  while (!document.querySelector(".booth")) await new Promise(resolve => setTimeout(resolve, 10))
+  await untilDrawn()
   const icon = new Image()
   icon.src = document.querySelector("link[rel=icon]").href
   return icon.decode().then(() => icon.width, () => 0)

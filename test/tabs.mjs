@@ -6,33 +6,19 @@ import { withChromium } from "./chromium.mjs"
 
 // This runs in each page.
 function prepare() {
+  skipPainting()
+
   // A walk is then over at once.
   const matches = matchMedia
   window.matchMedia = query => matches(query.includes("reduced-motion") ? "all" : query)
-
-  // Painting the watercolor is slow.
-  document.adoptedStyleSheets = [new CSSStyleSheet()]
-  document.adoptedStyleSheets[0].replaceSync("html { display: none }")
-
-  window.until = async find => {
-    for (let tries = 0; tries < 2000; tries++) {
-      if (find()) return find()
-      await new Promise(resolve => setTimeout(resolve, 5))
-    }
-
-    throw new Error(`${find} never held`)
-  }
-
-  window.button = name => [...document.querySelectorAll("button:enabled, label")]
-    .find(it => (it.ariaLabel ?? it.textContent) === name)
 }
 
 const press = (tab, ...names) => tab.run(async names => {
-  for (const name of names) (await until(() => button(name))).click()
+  for (const name of names) (await until(() => control(name))).click()
 }, names)
 
 const gameOn = tab => tab.run(async () => {
-  await until(() => document.querySelector(".booth"))
+  await untilDrawn()
   const all = selector => [...document.querySelectorAll(selector)]
   return {
     heard: all(".heard").map(it => it.textContent),
