@@ -1,32 +1,11 @@
 #!/usr/bin/env node
-// A page test can read an attribute only by its name. So this plays the lookalike markets of
+// A page test can read an attribute only by its name. So this plays the pairs of markets of
 // site/src/secrecy.tests on the built site, and compares their whole markup and every note.
 import assert from "node:assert/strict"
+import { readFile } from "node:fs/promises"
 import { withChromium } from "./chromium.mjs"
 
-const lookalikes = [
-  {
-    markets: ["morning-41139", "morning-54243"],
-    rival: "Coco",
-    exits: [
-      ["pink swallows", [2, 3, 4, 1, 19, 18, 17, 21]],
-      ["turquoise fans", [2, 3, 5, 6, 7, 10, 9, 8, 24]],
-    ],
-  },
-  {
-    markets: ["noon-284866", "noon-489994"],
-    rival: "Ife",
-    exits: [["pink fish", [5, 3, 4, 20]], ["pink swallows", [5, 3, 10, 12, 13, 18, 23]]],
-  },
-  {
-    markets: ["dusk-20713", "dusk-70609"],
-    rival: "Dede",
-    exits: [
-      ["gold fans", [10, 11, 14, 15, 16, 28, 29, 30, 26, 27, 36, 43]],
-      ["gold fans", [10, 11, 14, 15, 16, 17, 26, 27, 36, 43]],
-    ],
-  },
-]
+const pairs = JSON.parse(await readFile(new URL("../site/src/secrecy.json", import.meta.url)))
 
 // The next three functions run in the page.
 
@@ -142,7 +121,7 @@ await withChromium(prepare, async inProfile => {
     return tab.run(act, argument)
   })
 
-  for (const pair of lookalikes) {
+  for (const pair of pairs) {
     const one = await run(pair.markets[0], play, pair)
     const other = await run(pair.markets[1], play, pair)
     assert.equal(one.moments.length, other.moments.length)

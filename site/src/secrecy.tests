@@ -1,42 +1,21 @@
 // The page mustn't give the hidden bolts away, except by her calls and silences. So two markets
 // that look and sound alike are played side by side, and have to be drawn alike until they're
 // unveiled.
+import json { Json }
 import test_tabs { BrowserTab, css, open_tab, wait }
+import ./rules/squares { Square }
 import ./steps { ask_about, zuzu_says }
 
 with test_tabs
 
-// Each pair of seeds was found by a search. They have the same cloths, feared bolts, price and
-// dialogue, but each feared bolt is at a different stall. Of the two exits, she lets the first go
+// Each pair of markets was found by a search. They have the same cloths, telling bolts, price and
+// dialogue, but each telling bolt is at a different stall. Of the two exits, she lets the first go
 // and cries at the second. `rival` has the twin in the first market.
-type Lookalikes { square: Text, seeds: (Int, Int), rival: Text, exits: List<(Text, List<Int>)> }
+type MarketPair { markets: (Text, Text), rival: Text, exits: List<(Text, List<Int>)> }
+MarketPair is Json
 
-const morning = Lookalikes {
-  square: "morning",
-  seeds: (41139, 54243),
-  rival: "Coco",
-  exits: [
-    ("pink swallows", [2, 3, 4, 1, 19, 18, 17, 21]),
-    ("turquoise fans", [2, 3, 5, 6, 7, 10, 9, 8, 24]),
-  ],
-}
-
-const noon = Lookalikes {
-  square: "noon",
-  seeds: (284866, 489994),
-  rival: "Ife",
-  exits: [("pink fish", [5, 3, 4, 20]), ("pink swallows", [5, 3, 10, 12, 13, 18, 23])],
-}
-
-const dusk = Lookalikes {
-  square: "dusk",
-  seeds: (20713, 70609),
-  rival: "Dede",
-  exits: [
-    ("gold fans", [10, 11, 14, 15, 16, 28, 29, 30, 26, 27, 36, 43]),
-    ("gold fans", [10, 11, 14, 15, 16, 17, 26, 27, 36, 43]),
-  ],
-}
+// There's a pair for each square, and test/secrecy.mjs plays them too.
+const pairs_json: [u8] = embed "secrecy.json"
 
 // All the words, labels and states of buttons, but for the market's number and the harmless bolts,
 // which are public and do differ between those seeds.
@@ -87,9 +66,9 @@ fn click_both(one: BrowserTab, other: BrowserTab, targets: [Text]) {
 
 test "two markets that sound alike are drawn alike, until the stride has been walked" {
   set_time_limit(180s)
-  pair = each(morning, noon, dusk)
-  one = open_tab("/#{pair.square}-{pair.seeds.0}")
-  other = open_tab("/#{pair.square}-{pair.seeds.1}", browser: "other")
+  pair = json.decode<List<MarketPair>>(pairs_json)[each(0..Square.all.size)]
+  one = open_tab("/#{pair.markets.0}")
+  other = open_tab("/#{pair.markets.1}", browser: "other")
   for tab in [one, other] { tab.set_frame_rate(10) }
   expect not drawing(one).any(part => part.ends_with("isn't there"))
   expect_same_page(one, other)
