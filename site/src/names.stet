@@ -1,5 +1,5 @@
 // The people of the market, and the bolts that they speak of.
-import ./rules/deduction { Telling, twin }
+import ./rules/deduction { TellingBolt, twin }
 import ./rules/plan { Gap, Stall }
 import ./rules/prints { Print }
 
@@ -14,7 +14,7 @@ const rivals: List<Text> = [
 pub fn rival(stall: Stall) -> Text { rivals[stall] }
 pub fn pair(gap: Gap) -> Text { "{rival(gap.one)} and {rival(gap.other)}" }
 
-pub fn bolt(telling_bolts: [Print], which: Telling) -> Text {
+pub fn bolt(telling_bolts: [Print], which: TellingBolt) -> Text {
   if which == twin { "the twin" } else { telling_bolts[which].name() }
 }
 

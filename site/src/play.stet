@@ -4,7 +4,7 @@ import ./ledger
 import ./names
 import ./rules/advice
 import ./rules/chalk { Chalk, Cross }
-import ./rules/deduction { Telling, twin }
+import ./rules/deduction { TellingBolt, twin }
 import ./rules/game { Game }
 import ./rules/inquiry
 import ./rules/market { Market, Seed }
@@ -27,7 +27,7 @@ pub var is_blocked = false
 var spotlight: Int? = none
 
 // The bolt that's being worked on.
-pub var chosen: Telling = twin
+pub var chosen: TellingBolt = twin
 
 // What the player has crossed out, rightly or not.
 pub var chalked = Chalk([])
@@ -48,7 +48,7 @@ pub var suspect: Stall? = none
 pub live gossip = @current.market.gossip
 pub live square = @gossip.square
 pub live seed = @current.market.seed
-pub live telling_bolts = deduction.threats(@gossip)
+pub live telling_bolts = deduction.telling_bolts(@gossip)
 pub live chosen_name = names.bolt(@telling_bolts, @chosen)
 pub live stall_count = @gossip.stock.size
 pub live is_deciding = not @current.is_over() and not walk.is_under_way
@@ -180,7 +180,7 @@ pub fn toggle_spotlight(index: Int) {
   @spotlight = if @spotlight == index { none } else { index }
 }
 
-pub fn work_on(bolt: Telling) {
+pub fn work_on(bolt: TellingBolt) {
   if bolt != @chosen { @asked = none }
   @chosen = bolt
 }

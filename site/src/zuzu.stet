@@ -1,6 +1,6 @@
 // Your niece's answer about a stall, in her own words.
 import ./names
-import ./rules/deduction { Hiding, Telling }
+import ./rules/deduction { Hiding, TellingBolt }
 import ./rules/inquiry { Answer }
 import ./rules/market { Gossip }
 import ./rules/prints { Print }
@@ -11,7 +11,7 @@ import ./rules/reasons { Branch, Clash, DeadEnd, Need, Silence, Source, Spot, bo
 pub data Words { finding: Text, because: Text }
 
 pub fn words(answered: Answer, asked: Spot, gossip: Gossip, exits: [Exit]) -> Words {
-  case = Case { asked, bolts: deduction.threats(gossip), exits }
+  case = Case { asked, bolts: deduction.telling_bolts(gossip), exits }
   (bolt, rival) = (capitalized(case.name(asked.bolt)), names.rival(asked.stall))
   match answered {
     :could(placing) => Words { finding: "{bolt} could be at {rival}.", because: case.fit(placing) }
@@ -25,7 +25,7 @@ pub fn words(answered: Answer, asked: Spot, gossip: Gossip, exits: [Exit]) -> Wo
 
 type Case { asked: Spot, bolts: List<Print>, exits: [Exit] }
 
-fn Case.name(self, bolt: Telling) -> Text { names.bolt(@bolts, bolt) }
+fn Case.name(self, bolt: TellingBolt) -> Text { names.bolt(@bolts, bolt) }
 
 fn Case.fit(self, placing: Hiding) -> Text {
   places =

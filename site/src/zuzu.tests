@@ -5,14 +5,14 @@ import ./rules/squares { Square }
 const noon = Market(:noon, 1).gossip
 
 // Gives her sentences one by one.
-fn said(gossip: Gossip, exits: [Exit], bolt: Telling, rival: Str) -> List<Text> {
+fn said(gossip: Gossip, exits: [Exit], bolt: TellingBolt, rival: Str) -> List<Text> {
   stall =
     gossip.square.plan().stalls().find_where(it => names.rival(it) == rival) else panic("who?")
   spoken = words(inquiry.answer(gossip, exits, bolt, stall), Spot { bolt, stall }, gossip, exits)
   "{spoken.finding} {spoken.because}".replace(". ", ".\n").lines().map(line => "{line}")
 }
 
-fn said_after_five(square: Square, seed: Seed, bolt: Telling, rival: Str) -> List<Text> {
+fn said_after_five(square: Square, seed: Seed, bolt: TellingBolt, rival: Str) -> List<Text> {
   played = random_game(square, seed, 5).replayed()
   said(played.market.gossip, played.exits, bolt, rival)
 }
@@ -122,7 +122,7 @@ test "she has words for any question, and says what each exit of her evidence sh
   set_time_limit(120s)
   played = random_game(square, seed, square.exits_allowed).replayed()
   gossip = played.market.gossip
-  bolt = seed % deduction.threats(gossip).size
+  bolt = seed % deduction.telling_bolts(gossip).size
   for stall in 0..gossip.stock.size {
     answered = inquiry.answer(gossip, played.exits, bolt, stall)
     because = words(answered, Spot { bolt, stall }, gossip, played.exits).because.lower_ascii()

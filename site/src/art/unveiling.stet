@@ -1,19 +1,17 @@
 // At the end, every rival brings her bolt out from under the counter.
-import ../rules/market { Gossip }
 import ../rules/prints { Print }
 import ./cloth { CutFrom, Tile }
 import ./shapes
 
-pub view Bolt(print: Print, gossip: Gossip) {
+pub view Bolt(print: Print, is_twin: Bool, is_telling: Bool) {
   <g class="bolt" data-print={print.name()}>
-    if print == gossip.finest() {
+    if is_twin {
       <path class="radiance" transform="translate(0 -40) scale(1 0.6)" d={shapes.burst(84.0)}/>
       <CutFrom print={print}>
         <path d="M-50 -62Q0 -52 50 -62Q46 -28 54 4Q28 16 0 8T-54 4Q-46 -28 -50 -62Z"/>
       </CutFrom>
     } else {
-      is_threat = gossip.cloths.any(other => other.resembles(print))
-      <g transform="translate(28 -14) rotate(8) scale({if is_threat { 1.8 } else { 1.2 }})">
+      <g transform="translate(28 -14) rotate(8) scale({if is_telling { 1.8 } else { 1.2 }})">
         <Tile print={print}/>
       </g>
     }

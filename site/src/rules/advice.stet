@@ -31,14 +31,14 @@ fn Group.absorb(edit self, other: Group) {
 fn Group.doubt(self) -> Int { @count * @count * (Int(@twins.count_ones()) - 1) }
 
 pub fn best_exit(gossip: Gossip, exits: [Exit]) -> Advice {
-  best_among(telling_routes(gossip.square), gossip, exits)
+  best_among(distinct_routes(gossip.square), gossip, exits)
 }
 
 fn best_among(routes: Map<List<Stalls>, Route>, gossip: Gossip, exits: [Exit]) -> Advice {
   hidings = deduction.possible_hidings(gossip, exits)
   var best: Advice? = none, least = (Int.max_value(), 0)
   for cloth in gossip.cloths {
-    groups = group_by_fear(hidings, deduction.threats(gossip), cloth)
+    groups = group_by_fear(hidings, deduction.telling_bolts(gossip), cloth)
     for meetings, route in routes {
       cost = (doubt_after(meetings, groups), route.stops.size)
       if cost < least { (best, least) = (Advice { cloth, route }, cost) }
@@ -48,10 +48,10 @@ fn best_among(routes: Map<List<Stalls>, Route>, gossip: Gossip, exits: [Exit]) -
   best else panic("every square has a way out")
 }
 
-fn group_by_fear(hidings: [Hiding], threats: [Print], cloth: Print) -> List<(Stalls, Group)> {
+fn group_by_fear(hidings: [Hiding], bolts: [Print], cloth: Print) -> List<(Stalls, Group)> {
   var groups = Map<Stalls, Group>()
   for hiding in hidings {
-    edit group = groups.get_or_insert(set_of(hiding.feared_stalls(threats, cloth)), Group {})
+    edit group = groups.get_or_insert(set_of(hiding.feared_stalls(bolts, cloth)), Group {})
     group.absorb(Group { count: 1, twins: set_of([hiding.twin()]) })
   }
 
@@ -70,7 +70,7 @@ fn doubt_after(meetings: [Stalls], groups: [(Stalls, Group)]) -> Int {
 
 // Routes that meet new stalls in the same order tell the same, so only the shortest of each is
 // kept.
-fn telling_routes(square: Square) -> Map<List<Stalls>, Route> {
+fn distinct_routes(square: Square) -> Map<List<Stalls>, Route> {
   var routes = Map<List<Stalls>, Route>(), route = Route(square)
   explore(edit route, edit routes)
   routes

@@ -56,7 +56,7 @@ test "wherever the bolts are hidden, the advice makes certain of the twin in tim
   expect deals.all(
     bolts => bolts.size == gossip.stock.size and Set.of(bolts) == Set.of(gossip.stock)
   )
-  expect most_exits(telling_routes(square), gossip, [], deals) == needed
+  expect most_exits(distinct_routes(square), gossip, [], deals) == needed
 }
 
 test "the advice takes the same course whatever the prints are" (seed: Seed) {
@@ -78,7 +78,7 @@ fn retold(exits: [Exit], from: Gossip, to: Gossip) -> List<Exit> {
 test "following the advice wins real games, by the course that it takes for the first seed" {
   set_time_limit(300s)
   square = each(Square.morning, Square.noon, Square.dusk)
-  routes = telling_routes(square)
+  routes = distinct_routes(square)
   first = Market(square, 1).gossip
   for seed in 1..=40 {
     var played = Game(Market(square, seed))

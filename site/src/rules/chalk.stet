@@ -1,18 +1,20 @@
 // The player's own notes of where the telling bolts aren't, which may be wrong.
 import json { Json }
-import ./deduction { Telling, twin }
+import ./deduction { TellingBolt, twin }
 import ./plan { Stall }
 
-pub data Cross { bolt: Telling, stall: Stall }
+pub data Cross { bolt: TellingBolt, stall: Stall }
 pub Cross is Json
 
 pub type Chalk { pub readonly crosses: List<Cross> }
 
 pub fn Chalk.new(crosses: List<Cross>) -> Chalk { Chalk { crosses } }
 
-pub fn Chalk.has(self, bolt: Telling, stall: Stall) -> Bool { @crosses.has(Cross { bolt, stall }) }
+pub fn Chalk.has(self, bolt: TellingBolt, stall: Stall) -> Bool {
+  @crosses.has(Cross { bolt, stall })
+}
 
-pub fn Chalk.toggle(edit self, bolt: Telling, stall: Stall) {
+pub fn Chalk.toggle(edit self, bolt: TellingBolt, stall: Stall) {
   claim @has(bolt, stall) != old @has(bolt, stall)
   claim every other: Cross {
     if other.bolt != bolt or other.stall != stall {

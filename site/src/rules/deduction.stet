@@ -4,12 +4,12 @@ import ./plan { Stall }
 import ./prints { Print }
 import ./queen { Exit, first_call }
 
-// A telling bolt is known by its position in `threats`.
-pub type Telling = Int
+// A telling bolt is known by its position in `telling_bolts`.
+pub type TellingBolt = Int
 
-pub const twin: Telling = 0
+pub const twin: TellingBolt = 0
 
-// One guess at where all the threats are, with a stall for each of `threats`.
+// One guess at where the telling bolts are, with a stall for each, in their order.
 pub type Hiding { pub readonly stalls: List<Stall> }
 
 pub fn Hiding.twin(self) -> Stall { @stalls[0] }
@@ -43,20 +43,20 @@ pub spec fn Hiding.fits(self, bolts: [Print], exit: Exit) -> Bool {
 
 // A placing of all the telling bolts that fits each of these exits.
 pub spec fn Hiding.is_possible(self, gossip: Gossip, exits: [Exit]) -> Bool {
-  @is_placing(threats(gossip).size, gossip.stock.size)
-    and every exit in exits { @fits(threats(gossip), exit) }
+  @is_placing(telling_bolts(gossip).size, gossip.stock.size)
+    and every exit in exits { @fits(telling_bolts(gossip), exit) }
 }
 
-pub fn Hiding.feared_stalls(self, threats: [Print], cloth: Print) -> List<Stall> {
-  require threats.size == @stalls.size
+pub fn Hiding.feared_stalls(self, bolts: [Print], cloth: Print) -> List<Stall> {
+  require bolts.size == @stalls.size
   claim every stall: Stall {
     result.has(stall)
-      == any i in 0..threats.size { @stalls[i] == stall and threats[i].resembles(cloth) }
+      == any i in 0..bolts.size { @stalls[i] == stall and bolts[i].resembles(cloth) }
   }
 
   var feared = List<Stall>()
-  for i, threat in threats {
-    if threat.resembles(cloth) { feared.push(@stalls[i]) }
+  for i, bolt in bolts {
+    if bolt.resembles(cloth) { feared.push(@stalls[i]) }
   }
 
   feared
@@ -64,7 +64,7 @@ pub fn Hiding.feared_stalls(self, threats: [Print], cloth: Print) -> List<Stall>
 
 // The telling bolts, which could make her cry out for one cloth or another, with the twin first. It
 // never matters where the rest are.
-pub fn threats(gossip: Gossip) -> List<Print> {
+pub fn telling_bolts(gossip: Gossip) -> List<Print> {
   gossip.stock.filter(bolt => gossip.cloths.any(cloth => cloth.resembles(bolt)))
 }
 
@@ -73,7 +73,7 @@ pub fn threats(gossip: Gossip) -> List<Print> {
 pub fn possible_hidings(gossip: Gossip, exits: [Exit]) -> List<Hiding> {
   claim every hiding: Hiding { result.has(hiding) == hiding.is_possible(gossip, exits) }
 
-  bolts = threats(gossip)
+  bolts = telling_bolts(gossip)
   fitting(all_hidings(bolts.size, gossip.stock.size), bolts, exits)
 }
 
@@ -146,7 +146,7 @@ spec fn Hiding.but_last(self) -> Hiding { Hiding { stalls: @stalls[..@stalls.siz
 
 // Where the telling bolts really are.
 pub spec fn truth(market: Market) -> Hiding {
-  Hiding { stalls: threats(market.gossip).map(bolt => market.bolts.find(bolt) else -1) }
+  Hiding { stalls: telling_bolts(market.gossip).map(bolt => market.bolts.find(bolt) else -1) }
 }
 
 pub proof fn the_truth_is_possible(market: Market, exits: [Exit]) {
@@ -155,11 +155,11 @@ pub proof fn the_truth_is_possible(market: Market, exits: [Exit]) {
   }
 
   claim truth(market).is_possible(market.gossip, exits)
-  claim every i, bolt in threats(market.gossip) {
+  claim every i, bolt in telling_bolts(market.gossip) {
     every stall, hidden in market.bolts { (hidden == bolt) == (truth(market).stalls[i] == stall) }
   }
 
-  spec bolts = threats(market.gossip)
+  spec bolts = telling_bolts(market.gossip)
   spec stalls = truth(market).stalls
   permutation_distinct(market.bolts, market.gossip.stock, bolt => bolt)
   prove bolts.all_distinct(bolt => bolt)

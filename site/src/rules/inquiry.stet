@@ -1,5 +1,5 @@
 // Whether a stall could hide a telling bolt. Nothing here is given the hidden bolts, or the chalk.
-import ./deduction { Hiding, Telling }
+import ./deduction { Hiding, TellingBolt }
 import ./game { Game }
 import ./market { Gossip }
 import ./plan { Stall }
@@ -11,14 +11,14 @@ import ./subsets
 pub type Answer = could(placing: Hiding) | must(placing: Hiding) | cannot(evidence: List<Int>)
 
 // No placing with this bolt at this stall fits all of these exits.
-spec fn is_ruled_out(gossip: Gossip, exits: [Exit], bolt: Telling, stall: Stall) -> Bool {
+spec fn is_ruled_out(gossip: Gossip, exits: [Exit], bolt: TellingBolt, stall: Stall) -> Bool {
   every hiding: Hiding {
     not (hiding.is_possible(gossip, exits) and hiding.stalls[bolt] == stall)
   }
 }
 
-pub fn answer(gossip: Gossip, exits: [Exit], bolt: Telling, stall: Stall) -> Answer {
-  require 0 <= bolt < deduction.threats(gossip).size
+pub fn answer(gossip: Gossip, exits: [Exit], bolt: TellingBolt, stall: Stall) -> Answer {
+  require 0 <= bolt < deduction.telling_bolts(gossip).size
   claim (result is :cannot(_)) == is_ruled_out(gossip, exits, bolt, stall)
   claim if result is :could(placing) | :must(placing) {
     placing.is_possible(gossip, exits) and placing.stalls[bolt] == stall
@@ -40,8 +40,8 @@ pub fn answer(gossip: Gossip, exits: [Exit], bolt: Telling, stall: Stall) -> Ans
 
 // The harm would be to send the player away from where a bolt really is, or surely to the wrong
 // stall.
-pub proof fn an_answer_never_misleads(played: Game, bolt: Telling, stall: Stall) {
-  spec bolts = deduction.threats(played.market.gossip)
+pub proof fn an_answer_never_misleads(played: Game, bolt: TellingBolt, stall: Stall) {
+  spec bolts = deduction.telling_bolts(played.market.gossip)
 
   require 0 <= bolt < bolts.size and 0 <= stall < played.market.bolts.size
 
@@ -58,7 +58,7 @@ spec fn is_evidence(
   picks: [Int],
   gossip: Gossip,
   exits: [Exit],
-  bolt: Telling,
+  bolt: TellingBolt,
   stall: Stall,
 ) -> Bool {
   subsets.is_subset(picks, 0, exits.size)
@@ -70,11 +70,11 @@ spec fn is_evidence(
     }
 }
 
-fn evidence_against(gossip: Gossip, exits: [Exit], bolt: Telling, stall: Stall) -> List<Int> {
-  require 0 <= bolt < deduction.threats(gossip).size
+fn evidence_against(gossip: Gossip, exits: [Exit], bolt: TellingBolt, stall: Stall) -> List<Int> {
+  require 0 <= bolt < deduction.telling_bolts(gossip).size
   claim is_evidence(result, gossip, exits, bolt, stall)
 
-  bolts = deduction.threats(gossip)
+  bolts = deduction.telling_bolts(gossip)
   if exits.find_where(exit => clears(exit, bolts[bolt], stall)) is some(index) { return [index] }
 
   supposed = deduction.possible_hidings(gossip, []).filter(it => it.stalls[bolt] == stall)

@@ -17,7 +17,7 @@ const initials = "ABCDEFGHIJKLM"
 
 fn initial(stall: Stall) -> Text { initials[stall..stall + 1] }
 
-fn ask(gossip: Gossip, exits: [Exit], bolt: Telling, rival: Str) -> Text {
+fn ask(gossip: Gossip, exits: [Exit], bolt: TellingBolt, rival: Str) -> Text {
   told(answer(gossip, exits, bolt, initials.find_bytes(rival[..1]) else panic("no such rival")))
 }
 

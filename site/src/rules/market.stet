@@ -86,8 +86,8 @@ table cloth_sketches(square: Square) -> List<Sketch> {
   :dusk    => [(0, 0), (0, 1), (1, 0), (2, 2)]
 }
 
-// These are the twin, and the bolts that could be mistaken for it.
-table threat_sketches(square: Square) -> List<Sketch> {
+// The telling bolts: the twin, and then its look-alikes.
+table telling_sketches(square: Square) -> List<Sketch> {
   :morning       => [(0, 0), (0, 2)]
   :noon or :dusk => [(0, 0), (0, 2), (2, 0)]
 }
@@ -97,13 +97,13 @@ fn choose_prints(square: Square, edit rng: Rng) -> Gossip {
 
   palette = Palette(edit rng)
   cloths = palette.paint(cloth_sketches(square))
-  threats = palette.paint(threat_sketches(square))
-  spares = prints_unlike(cloths + threats)
-  proof there_are_enough_spares(square, palette, cloths, threats, spares)
-  harmless = rng.sample(spares, square.plan().blocks.size - threats.size)
-  spec painted = threats
+  telling = palette.paint(telling_sketches(square))
+  spares = prints_unlike(cloths + telling)
+  proof there_are_enough_spares(square, palette, cloths, telling, spares)
+  harmless = rng.sample(spares, square.plan().blocks.size - telling.size)
+  spec painted = telling
   spec sampled = harmless
-  gossip = Gossip { square, cloths, stock: threats + harmless }
+  gossip = Gossip { square, cloths, stock: telling + harmless }
   proof sketches_set_the_puzzle(gossip, palette, painted, sampled)
   gossip
 }

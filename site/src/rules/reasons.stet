@@ -1,7 +1,7 @@
 // Why the evidence rules a bolt out at a stall. Supposing that it were there, each cry needs some
 // other bolt to explain it, each silence closes some of the ways to do that, and what's left
 // clashes.
-import ./deduction { Telling }
+import ./deduction { TellingBolt }
 import ./inquiry
 import ./market { Gossip }
 import ./plan { Stall }
@@ -10,13 +10,13 @@ import ./queen { Exit }
 import ./subsets
 
 // A bolt at a stall.
-pub data Spot { bolt: Telling, stall: Stall }
+pub data Spot { bolt: TellingBolt, stall: Stall }
 
 // Two spots can both be true if they're the same, or share neither the bolt nor the stall.
 fn Spot.allows(self, other: Spot) -> Bool { (@bolt == other.bolt) == (@stall == other.stall) }
 
 // A cry has to have a cause, and a bolt on the public list has to be somewhere.
-pub type Source = cry(exit: Int) | listed(bolt: Telling)
+pub type Source = cry(exit: Int) | listed(bolt: TellingBolt)
 
 // At least one of these spots has to be true.
 pub data Need { source: Source, spots: List<Spot> }
@@ -25,10 +25,10 @@ pub data Need { source: Source, spots: List<Spot> }
 pub data Silence { exit: Int, spots: List<Spot> }
 
 // Either nothing can meet a need, or one bolt has to be in each of several places.
-pub type DeadEnd = unmet(source: Source) | torn(bolt: Telling, places: List<List<Stall>>)
+pub type DeadEnd = unmet(source: Source) | torn(bolt: TellingBolt, places: List<List<Stall>>)
 
 // Where it leads if this bolt is at any of these stalls.
-pub data Branch { bolt: Telling, stalls: List<Stall>, end: DeadEnd }
+pub data Branch { bolt: TellingBolt, stalls: List<Stall>, end: DeadEnd }
 
 pub type Clash =
   | plain(end: DeadEnd)
@@ -46,7 +46,7 @@ pub type Reasons =
 
 // `evidence` has to be what `inquiry.answer` gave.
 pub fn against(supposed: Spot, gossip: Gossip, exits: [Exit], evidence: [Int]) -> Reasons {
-  bolts = deduction.threats(gossip)
+  bolts = deduction.telling_bolts(gossip)
   if clearing(supposed, bolts, exits, evidence) is some(exit) { return :silence(exit) }
 
   stated = needs_of(gossip, exits, evidence)
@@ -74,7 +74,7 @@ fn clearing(spot: Spot, bolts: [Print], exits: [Exit], evidence: [Int]) -> Int? 
 
 // What each cry of the evidence needs, and then what the public list does.
 fn needs_of(gossip: Gossip, exits: [Exit], evidence: [Int]) -> List<Need> {
-  bolts = deduction.threats(gossip)
+  bolts = deduction.telling_bolts(gossip)
   stalls = gossip.square.plan().stalls()
   listed = List.filled_by(bolts.size, bolt => {
     Need { source: :listed(bolt), spots: stalls.map(stall => Spot { bolt, stall }) }
@@ -119,7 +119,7 @@ fn clash_of(needs: [Need]) -> Clash {
   if stalls_of(spots).size == 1 { return :crowded(spots) }
 
   narrowest = needs.min_by(need => need.spots.size) else panic("a clash has needs")
-  var stalls_by_end = Map<(Telling, DeadEnd), List<Stall>>()
+  var stalls_by_end = Map<(TellingBolt, DeadEnd), List<Stall>>()
   for spot in narrowest.spots {
     stalls_by_end.get_or_insert((spot.bolt, dead_end(given(spot, needs))), []).push(spot.stall)
   }
@@ -135,5 +135,8 @@ fn dead_end(needs: [Need]) -> DeadEnd {
   :torn(spot.bolt, clashing.map(need => stalls_of(need.spots)))
 }
 
-pub fn bolts_of(spots: [Spot]) -> List<Telling> { Set.of(spots.map(it => it.bolt)).keys().sorted() }
+pub fn bolts_of(spots: [Spot]) -> List<TellingBolt> {
+  Set.of(spots.map(it => it.bolt)).keys().sorted()
+}
+
 pub fn stalls_of(spots: [Spot]) -> List<Stall> { Set.of(spots.map(it => it.stall)).keys().sorted() }

@@ -8,7 +8,7 @@ import ./queen { Exit }
 
 // Some placing fits all of these exits, and each that does has the bolt at the cross's stall.
 spec fn is_shown_wrong(cross: Cross, gossip: Gossip, exits: [Exit]) -> Bool {
-  0 <= cross.bolt < deduction.threats(gossip).size
+  0 <= cross.bolt < deduction.telling_bolts(gossip).size
     and (any hiding: Hiding { hiding.is_possible(gossip, exits) })
     and every hiding: Hiding {
       if hiding.is_possible(gossip, exits) { hiding.stalls[cross.bolt] == cross.stall }
@@ -45,7 +45,7 @@ pub fn found(gossip: Gossip, exits: [Exit], drawn: Chalk) -> List<Cross> {
 pub proof fn a_ring_never_misleads(played: Game, heard: Int, drawn: Chalk) {
   require 0 <= heard <= played.exits.size
 
-  spec bolts = deduction.threats(played.market.gossip)
+  spec bolts = deduction.telling_bolts(played.market.gossip)
   claim if found(played.market.gossip, played.exits[..heard], drawn) returns ringed {
     every cross in ringed { played.market.bolts[cross.stall] == bolts[cross.bolt] }
   }

@@ -39,7 +39,7 @@ test "after any exits, she finds just the crosses where she'd say must, and each
   dealt = Market(square, seed)
   exits = heard_in(dealt, tries[..square.exits_allowed])
   var drawn = everywhere, expected = List<Cross>()
-  for bolt, print in deduction.threats(dealt.gossip) {
+  for bolt, print in deduction.telling_bolts(dealt.gossip) {
     stall = dealt.bolts.find(print) else panic("every bolt is somewhere")
     if not is_crossed[bolt] {
       drawn.toggle(bolt, stall)

@@ -10,7 +10,7 @@ import ../art/wash { Endings, Findings, Stain, Wash }
 import ../art/watercolor { Sheet }
 import ../play
 import ../rules/chalk { Cross }
-import ../rules/deduction { Telling, twin }
+import ../rules/deduction { TellingBolt, twin }
 import ../rules/plan { Stall }
 import ../walk
 import ./stride { StallButtons }
@@ -70,7 +70,12 @@ view Stalls() {
     for i in 0..play.stall_count {
       <g id="stall-{i}" transform={at_stall(i)}>
         if play.unveiled is some(bolts) {
-          <Bolt print={bolts[i]} gossip={play.gossip}/>
+          print = bolts[i]
+          <Bolt
+            print={print}
+            is_twin={print == play.gossip.finest()}
+            is_telling={play.telling_bolts.has(print)}
+          />
         } else {
           <Crosses stall={i}/>
         }
@@ -94,7 +99,7 @@ view Crosses(stall: Stall) {
 }
 
 // Each look-alike has its own end of the roof. In the morning, a dot comes close above some stalls.
-fn on_roof(bolt: Telling) -> Text {
+fn on_roof(bolt: TellingBolt) -> Text {
   "translate({if bolt == 1 { -44 } else { 44 }} {if play.square == :morning { -28 } else { -43 }})"
 }
 

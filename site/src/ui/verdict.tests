@@ -15,6 +15,9 @@ test "deducing the twin halves the price, and every bolt is shown" {
   expect tab.is_visible("Half price!") and tab.count(css(".saluting")) == 1
   expect stalls_with(tab, ".radiance") == [5] and tab.count(css(".bolt")) == 12
   expect tab.attribute(css("#stall-10 .bolt"), "data-print") == "scarlet cowries"
+
+  // The look-alikes are drawn larger than the harmless bolts.
+  expect stalls_with(tab, ".bolt > [transform*='scale(1.8)']") == [9, 10]
 }
 
 test "a lucky guess halves the price too, and is called what it is" {
