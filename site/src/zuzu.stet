@@ -1,6 +1,6 @@
 // Your niece's answer about a stall, in her own words.
 import ./names
-import ./rules/deduction { Hiding, TellingBolt }
+import ./rules/deduction { Placing, TellingBolt }
 import ./rules/inquiry { Answer }
 import ./rules/market { Gossip }
 import ./rules/prints { Print }
@@ -27,7 +27,7 @@ type Case { asked: Spot, bolts: List<Print>, exits: [Exit] }
 
 fn Case.name(self, bolt: TellingBolt) -> Text { names.bolt(@bolts, bolt) }
 
-fn Case.fit(self, placing: Hiding) -> Text {
+fn Case.fit(self, placing: Placing) -> Text {
   places =
     List.filled_by(@bolts.size, bolt => "{@name(bolt)} at {names.rival(placing.stalls[bolt])}")
   "This fits all that we’ve heard: {names.series(places, "and")}."

@@ -1,6 +1,6 @@
 // Chooses the exit that should tell the most. It knows only what the player does, and its tests
 // show that following it always finds the twin in time, wherever the bolts are.
-import ./deduction { Hiding }
+import ./deduction { Placing }
 import ./market { Gossip }
 import ./plan { Stall }
 import ./prints { Print }
@@ -19,7 +19,7 @@ fn set_of(stalls: [Stall]) -> Stalls {
   set
 }
 
-// Hidings that an exit doesn't tell apart.
+// Placings that an exit doesn't tell apart.
 type Group { count: Int = 0, twins: Stalls = 0 }
 
 fn Group.absorb(edit self, other: Group) {
@@ -35,10 +35,10 @@ pub fn best_exit(gossip: Gossip, exits: [Exit]) -> Advice {
 }
 
 fn best_among(routes: Map<List<Stalls>, Route>, gossip: Gossip, exits: [Exit]) -> Advice {
-  hidings = deduction.possible_hidings(gossip, exits)
+  placings = deduction.possible_placings(gossip, exits)
   var best: Advice? = none, least = (Int.max_value(), 0)
   for cloth in gossip.cloths {
-    groups = group_by_fear(hidings, deduction.telling_bolts(gossip), cloth)
+    groups = group_by_fear(placings, deduction.telling_bolts(gossip), cloth)
     for meetings, route in routes {
       cost = (doubt_after(meetings, groups), route.stops.size)
       if cost < least { (best, least) = (Advice { cloth, route }, cost) }
@@ -48,11 +48,11 @@ fn best_among(routes: Map<List<Stalls>, Route>, gossip: Gossip, exits: [Exit]) -
   best else panic("every square has a way out")
 }
 
-fn group_by_fear(hidings: [Hiding], bolts: [Print], cloth: Print) -> List<(Stalls, Group)> {
+fn group_by_fear(placings: [Placing], bolts: [Print], cloth: Print) -> List<(Stalls, Group)> {
   var groups = Map<Stalls, Group>()
-  for hiding in hidings {
-    edit group = groups.get_or_insert(set_of(hiding.feared_stalls(bolts, cloth)), Group {})
-    group.absorb(Group { count: 1, twins: set_of([hiding.twin()]) })
+  for placing in placings {
+    edit group = groups.get_or_insert(set_of(placing.feared_stalls(bolts, cloth)), Group {})
+    group.absorb(Group { count: 1, twins: set_of([placing.twin()]) })
   }
 
   groups.map((feared, group) => (feared, group))

@@ -10,12 +10,12 @@ pub type TellingBolt = Int
 pub const twin: TellingBolt = 0
 
 // One guess at where the telling bolts are, with a stall for each, in their order.
-pub type Hiding { pub readonly stalls: List<Stall> }
+pub type Placing { pub readonly stalls: List<Stall> }
 
-pub fn Hiding.twin(self) -> Stall { @stalls[0] }
+pub fn Placing.twin(self) -> Stall { @stalls[0] }
 
 // Each bolt is at a stall of its own.
-pub spec fn Hiding.is_placing(self, bolt_count: Int, stall_count: Int) -> Bool {
+pub spec fn Placing.is_proper(self, bolt_count: Int, stall_count: Int) -> Bool {
   @stalls.size == bolt_count
     and (every stall in @stalls { 0 <= stall < stall_count })
     and every later in 0..@stalls.size {
@@ -24,7 +24,7 @@ pub spec fn Hiding.is_placing(self, bolt_count: Int, stall_count: Int) -> Bool {
 }
 
 // The brief's rule, with `bolts` at these stalls.
-pub spec fn Hiding.is_threat(self, bolts: [Print], exit: Exit, avenue: Int) -> Bool {
+pub spec fn Placing.is_threat(self, bolts: [Print], exit: Exit, avenue: Int) -> Bool {
   stops = exit.route.stops
   gap = exit.route.square.plan().gap(stops[avenue], stops[avenue + 1]) else return false
   any i in 0..bolts.size {
@@ -34,7 +34,7 @@ pub spec fn Hiding.is_threat(self, bolts: [Print], exit: Exit, avenue: Int) -> B
 }
 
 // With `bolts` at these stalls, the exit would have gone just as it did.
-pub spec fn Hiding.fits(self, bolts: [Print], exit: Exit) -> Bool {
+pub spec fn Placing.fits(self, bolts: [Print], exit: Exit) -> Bool {
   (if exit.call is some(avenue) { @is_threat(bolts, exit, avenue) })
     and every avenue in 0..(exit.call else (exit.route.stops.size - 1)) {
       not @is_threat(bolts, exit, avenue)
@@ -42,12 +42,12 @@ pub spec fn Hiding.fits(self, bolts: [Print], exit: Exit) -> Bool {
 }
 
 // A placing of all the telling bolts that fits each of these exits.
-pub spec fn Hiding.is_possible(self, gossip: Gossip, exits: [Exit]) -> Bool {
-  @is_placing(telling_bolts(gossip).size, gossip.stock.size)
+pub spec fn Placing.is_possible(self, gossip: Gossip, exits: [Exit]) -> Bool {
+  @is_proper(telling_bolts(gossip).size, gossip.stock.size)
     and every exit in exits { @fits(telling_bolts(gossip), exit) }
 }
 
-pub fn Hiding.feared_stalls(self, bolts: [Print], cloth: Print) -> List<Stall> {
+pub fn Placing.feared_stalls(self, bolts: [Print], cloth: Print) -> List<Stall> {
   require bolts.size == @stalls.size
   claim every stall: Stall {
     result.has(stall)
@@ -68,85 +68,87 @@ pub fn telling_bolts(gossip: Gossip) -> List<Print> {
   gossip.stock.filter(bolt => gossip.cloths.any(cloth => cloth.resembles(bolt)))
 }
 
-// Every hiding in which she would have called just when she did, in the order of the twin's stall
+// Every placing in which she would have called just when she did, in the order of the twin's stall
 // and then of each look-alike's.
-pub fn possible_hidings(gossip: Gossip, exits: [Exit]) -> List<Hiding> {
-  claim every hiding: Hiding { result.has(hiding) == hiding.is_possible(gossip, exits) }
+pub fn possible_placings(gossip: Gossip, exits: [Exit]) -> List<Placing> {
+  claim every placing: Placing { result.has(placing) == placing.is_possible(gossip, exits) }
 
   bolts = telling_bolts(gossip)
-  fitting(all_hidings(bolts.size, gossip.stock.size), bolts, exits)
+  fitting(all_placings(bolts.size, gossip.stock.size), bolts, exits)
 }
 
-pub fn fitting(take hidings: List<Hiding>, bolts: [Print], exits: [Exit]) -> List<Hiding> {
-  require hidings.all(hiding => hiding.stalls.size == bolts.size)
-  claim every hiding: Hiding {
-    result.has(hiding)
-      == ((old hidings).has(hiding) and every exit in exits { hiding.fits(bolts, exit) })
+pub fn fitting(take placings: List<Placing>, bolts: [Print], exits: [Exit]) -> List<Placing> {
+  require placings.all(placing => placing.stalls.size == bolts.size)
+  claim every placing: Placing {
+    result.has(placing)
+      == ((old placings).has(placing) and every exit in exits { placing.fits(bolts, exit) })
   }
 
   for exit in exits {
     gaps = exit.route.gaps()
-    hidings.retain(hiding => {
-      feared = hiding.feared_stalls(bolts, exit.cloth)
+    placings.retain(placing => {
+      feared = placing.feared_stalls(bolts, exit.cloth)
       first_call(gaps, stall => feared.has(stall)) == exit.call
     })
   }
 
-  hidings
+  placings
 }
 
 // The stalls that could still have the twin, in order.
 pub fn suspects(gossip: Gossip, exits: [Exit]) -> List<Stall> {
-  twins = Set.of(possible_hidings(gossip, exits).map(hiding => hiding.twin()))
+  twins = Set.of(possible_placings(gossip, exits).map(placing => placing.twin()))
   gossip.square.plan().stalls().filter(stall => twins.has(stall))
 }
 
-fn all_hidings(bolt_count: Int, stall_count: Int) -> List<Hiding> {
+fn all_placings(bolt_count: Int, stall_count: Int) -> List<Placing> {
   require bolt_count >= 0
-  claim every hiding in result { hiding.is_placing(bolt_count, stall_count) }
-  claim every hiding: Hiding {
-    if hiding.is_placing(bolt_count, stall_count) { result.has(hiding) }
+  claim every placing in result { placing.is_proper(bolt_count, stall_count) }
+  claim every placing: Placing {
+    if placing.is_proper(bolt_count, stall_count) { result.has(placing) }
   }
 
-  if bolt_count == 0 { return [Hiding { stalls: [] }] }
-  partials = all_hidings(bolt_count - 1, stall_count)
-  var hidings = List<Hiding>()
+  if bolt_count == 0 { return [Placing { stalls: [] }] }
+  partials = all_placings(bolt_count - 1, stall_count)
+  var placings = List<Placing>()
   for at, partial in partials {
     // Each placing is a shorter one with a last stall added, so none is missed.
-    invariant every hiding: Hiding {
-      if hiding.is_placing(bolt_count, stall_count) and partials[..at].has(hiding.but_last()) {
-        hidings.has(hiding)
+    invariant every placing: Placing {
+      if placing.is_proper(bolt_count, stall_count) and partials[..at].has(placing.but_last()) {
+        placings.has(placing)
       }
     }
 
     for stall in 0..stall_count {
-      invariant every hiding in hidings { hiding.is_placing(bolt_count, stall_count) }
-      invariant every hiding: Hiding {
-        if hiding.is_placing(bolt_count, stall_count)
-            and hiding.but_last() == partial
-            and hiding.stalls[bolt_count - 1] < stall {
-          hidings.has(hiding)
+      invariant every placing in placings { placing.is_proper(bolt_count, stall_count) }
+      invariant every placing: Placing {
+        if placing.is_proper(bolt_count, stall_count)
+            and placing.but_last() == partial
+            and placing.stalls[bolt_count - 1] < stall {
+          placings.has(placing)
         }
       }
 
-      if not partial.stalls.has(stall) { hidings.push(Hiding { stalls: partial.stalls + [stall] }) }
+      if not partial.stalls.has(stall) {
+        placings.push(Placing { stalls: partial.stalls + [stall] })
+      }
     }
   }
 
-  prove every hiding: Hiding {
-    if hiding.is_placing(bolt_count, stall_count) {
-      hiding.but_last().is_placing(bolt_count - 1, stall_count) and partials.has(hiding.but_last())
+  prove every placing: Placing {
+    if placing.is_proper(bolt_count, stall_count) {
+      placing.but_last().is_proper(bolt_count - 1, stall_count) and partials.has(placing.but_last())
     }
   }
 
-  hidings
+  placings
 }
 
-spec fn Hiding.but_last(self) -> Hiding { Hiding { stalls: @stalls[..@stalls.size - 1] } }
+spec fn Placing.but_last(self) -> Placing { Placing { stalls: @stalls[..@stalls.size - 1] } }
 
 // Where the telling bolts really are.
-pub spec fn truth(market: Market) -> Hiding {
-  Hiding { stalls: telling_bolts(market.gossip).map(bolt => market.bolts.find(bolt) else -1) }
+pub spec fn truth(market: Market) -> Placing {
+  Placing { stalls: telling_bolts(market.gossip).map(bolt => market.bolts.find(bolt) else -1) }
 }
 
 pub proof fn the_truth_is_possible(market: Market, exits: [Exit]) {

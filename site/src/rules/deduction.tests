@@ -4,7 +4,7 @@ import ./squares { Square }
 
 const noon = Market(:noon, 1).gossip
 
-expect possible_hidings(noon, []).size == 12 * 11 * 10
+expect possible_placings(noon, []).size == 12 * 11 * 10
 
 test "silence clears the stalls that were passed, if the cloth is like the twin" {
   route = noon_route("SSWSS")

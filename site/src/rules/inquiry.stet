@@ -1,5 +1,5 @@
 // Whether a stall could hide a telling bolt. Nothing here is given the hidden bolts, or the chalk.
-import ./deduction { Hiding, TellingBolt }
+import ./deduction { Placing, TellingBolt }
 import ./game { Game }
 import ./market { Gossip }
 import ./plan { Stall }
@@ -8,12 +8,12 @@ import ./queen { Exit }
 import ./subsets
 
 // The evidence is a list of exits, by their positions.
-pub type Answer = could(placing: Hiding) | must(placing: Hiding) | cannot(evidence: List<Int>)
+pub type Answer = could(placing: Placing) | must(placing: Placing) | cannot(evidence: List<Int>)
 
 // No placing with this bolt at this stall fits all of these exits.
 spec fn is_ruled_out(gossip: Gossip, exits: [Exit], bolt: TellingBolt, stall: Stall) -> Bool {
-  every hiding: Hiding {
-    not (hiding.is_possible(gossip, exits) and hiding.stalls[bolt] == stall)
+  every placing: Placing {
+    not (placing.is_possible(gossip, exits) and placing.stalls[bolt] == stall)
   }
 }
 
@@ -31,11 +31,11 @@ pub fn answer(gossip: Gossip, exits: [Exit], bolt: TellingBolt, stall: Stall) ->
 
   claim if result is :cannot(evidence) { is_evidence(evidence, gossip, exits, bolt, stall) }
 
-  hidings = deduction.possible_hidings(gossip, exits)
-  first = hidings.first_where(it => it.stalls[bolt] == stall)
+  placings = deduction.possible_placings(gossip, exits)
+  first = placings.first_where(it => it.stalls[bolt] == stall)
     else return :cannot(evidence_against(gossip, exits, bolt, stall))
-  prove every it in hidings { not is_ruled_out(gossip, exits, bolt, it.stalls[bolt]) }
-  if hidings.all(it => it.stalls[bolt] == stall) { :must(first) } else { :could(first) }
+  prove every it in placings { not is_ruled_out(gossip, exits, bolt, it.stalls[bolt]) }
+  if placings.all(it => it.stalls[bolt] == stall) { :must(first) } else { :could(first) }
 }
 
 // The harm would be to send the player away from where a bolt really is, or surely to the wrong
@@ -77,7 +77,7 @@ fn evidence_against(gossip: Gossip, exits: [Exit], bolt: TellingBolt, stall: Sta
   bolts = deduction.telling_bolts(gossip)
   if exits.find_where(exit => clears(exit, bolts[bolt], stall)) is some(index) { return [index] }
 
-  supposed = deduction.possible_hidings(gossip, []).filter(it => it.stalls[bolt] == stall)
+  supposed = deduction.possible_placings(gossip, []).filter(it => it.stalls[bolt] == stall)
   choices = subsets.smallest_first(exits.size)
   for at, picks in choices {
     invariant every tried in choices[..at] {
@@ -86,7 +86,7 @@ fn evidence_against(gossip: Gossip, exits: [Exit], bolt: TellingBolt, stall: Sta
 
     picked = picks.map(i => exits[i])
     left = deduction.fitting(copy supposed, bolts, picked)
-    prove every it: Hiding {
+    prove every it: Placing {
       left.has(it) == (it.is_possible(gossip, picked) and it.stalls[bolt] == stall)
     }
 

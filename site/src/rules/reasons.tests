@@ -1,10 +1,10 @@
-// Each step of her reasoning is checked by itself, against all the hidings.
-import ./deduction { Hiding }
+// Each step of her reasoning is checked by itself, against all the placings.
+import ./deduction { Placing }
 import ./helpers { random_game }
 import ./market { Seed }
 import ./squares { Square }
 
-fn is_true(spot: Spot, hiding: Hiding) -> Bool { hiding.stalls[spot.bolt] == spot.stall }
+fn is_true(spot: Spot, placing: Placing) -> Bool { placing.stalls[spot.bolt] == spot.stall }
 
 // She names a list of bolts and a list of stalls, which says something of every pair.
 fn as_said(spots: [Spot]) -> List<Spot> {
@@ -51,8 +51,13 @@ fn expect_clash(clash: Clash, left: [Need]) {
   }
 }
 
-// `alone` has the hidings that fit each exit by itself. Gives the exits that the reasons speak of.
-fn expect_sound(found: Reasons, supposed: Spot, alone: [List<Hiding>], all: [Hiding]) -> List<Int> {
+// `alone` has the placings that fit each exit by itself. Gives the exits that the reasons speak of.
+fn expect_sound(
+  found: Reasons,
+  supposed: Spot,
+  alone: [List<Placing>],
+  all: [Placing],
+) -> List<Int> {
   match found {
     :silence(exit) => {
       expect not alone[exit].any(it => is_true(supposed, it))
@@ -69,9 +74,9 @@ fn expect_sound(found: Reasons, supposed: Spot, alone: [List<Hiding>], all: [Hid
       var cited = silences.map(silence => silence.exit)
       for need in needs {
         if need.source is :cry(exit) { cited.push(exit) }
-        hidings = if need.source is :cry(exit) { alone[exit][..] } else { all }
+        placings = if need.source is :cry(exit) { alone[exit][..] } else { all }
         expect need.spots == as_said(need.spots)
-        expect hidings.all(
+        expect placings.all(
           it => not is_true(supposed, it) or need.spots.any(spot => is_true(spot, it))
         )
       }
@@ -95,8 +100,8 @@ fn expect_sound(found: Reasons, supposed: Spot, alone: [List<Hiding>], all: [Hid
 fn expect_every_no_to_be_explained(square: Square, seed: Seed) {
   played = random_game(square, seed, square.exits_allowed).replayed()
   gossip = played.market.gossip
-  all = deduction.possible_hidings(gossip, [])
-  alone = played.exits.map(exit => deduction.possible_hidings(gossip, [exit]))
+  all = deduction.possible_placings(gossip, [])
+  alone = played.exits.map(exit => deduction.possible_placings(gossip, [exit]))
   for bolt in 0..all[0].stalls.size {
     for stall in 0..gossip.stock.size {
       :cannot(evidence) = inquiry.answer(gossip, played.exits, bolt, stall) else continue

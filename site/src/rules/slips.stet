@@ -1,7 +1,7 @@
 // The wrong crosses that your niece can find. She isn't given the hidden bolts, or else chalking
 // out every stall would show where they are.
 import ./chalk { Chalk, Cross }
-import ./deduction { Hiding }
+import ./deduction { Placing }
 import ./game { Game }
 import ./market { Gossip }
 import ./queen { Exit }
@@ -9,9 +9,9 @@ import ./queen { Exit }
 // Some placing fits all of these exits, and each that does has the bolt at the cross's stall.
 spec fn is_shown_wrong(cross: Cross, gossip: Gossip, exits: [Exit]) -> Bool {
   0 <= cross.bolt < deduction.telling_bolts(gossip).size
-    and (any hiding: Hiding { hiding.is_possible(gossip, exits) })
-    and every hiding: Hiding {
-      if hiding.is_possible(gossip, exits) { hiding.stalls[cross.bolt] == cross.stall }
+    and (any placing: Placing { placing.is_possible(gossip, exits) })
+    and every placing: Placing {
+      if placing.is_possible(gossip, exits) { placing.stalls[cross.bolt] == cross.stall }
     }
 }
 
@@ -23,8 +23,8 @@ pub fn found(gossip: Gossip, exits: [Exit], drawn: Chalk) -> List<Cross> {
 
   claim every i in 1..result.size { result[i - 1].bolt < result[i].bolt }
 
-  hidings = deduction.possible_hidings(gossip, exits)
-  first = hidings.first() else return []
+  placings = deduction.possible_placings(gossip, exits)
+  first = placings.first() else return []
   var slips = List<Cross>()
   for bolt, stall in first.stalls {
     invariant every cross: Cross {
@@ -32,7 +32,7 @@ pub fn found(gossip: Gossip, exits: [Exit], drawn: Chalk) -> List<Cross> {
         == (cross.bolt < bolt and drawn.crosses.has(cross) and is_shown_wrong(cross, gossip, exits))
     }
 
-    if drawn.has(bolt, stall) and hidings.all(it => it.stalls[bolt] == stall) {
+    if drawn.has(bolt, stall) and placings.all(it => it.stalls[bolt] == stall) {
       slips.push(Cross { bolt, stall })
     }
   }
