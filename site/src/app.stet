@@ -26,7 +26,7 @@ claim never uses ledger.record except [
   play.stride,
   play.toggle_chalk,
   play.take_advice,
-  play.start_over,
+  play.wash,
 ]
 
 with Balafon = WebAudio {}

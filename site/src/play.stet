@@ -80,7 +80,7 @@ pub fn enter(square: Square, seed: Seed) {
   ledger.note_opening(square, seed)
 }
 
-pub fn start_over() {
+pub fn wash() {
   resume(Visit { square: @square, seed: @seed })
   save()
 }

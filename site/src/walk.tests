@@ -7,7 +7,7 @@ test "nothing gives the call away until you've walked that far" {
   tab = open_noon()
   set_off(tab, "violet fans", round_by_the_east)
   wait(2s)
-  expect tab.count(css(".heard, .wash, .finding, .ending, .crying")) == 0
+  expect tab.count(css(".heard, .stain, .finding, .ending, .crying")) == 0
   expect tab.is_disabled("Pick up scarlet suns") and tab.count(css(".waymark")) == 0
   wait(2s)
   expect tab.count(css(".heard")) == 1 and tab.count(css(".crying")) == 1
@@ -29,7 +29,7 @@ test "leaving for another square in the middle of a walk ends the walk" {
   wait(1500ms)
   tab.click("Morning")
   wait(5s)
-  expect tab.is_visible("3 exits left") and tab.count(css(".wash, .billows")) == 0
+  expect tab.is_visible("3 exits left") and tab.count(css(".stain, .billows")) == 0
 }
 
 test "with reduced motion, the result comes at once" {

@@ -1,8 +1,8 @@
 // The rules, with this market's own prints as examples.
 import icons { Icon }
 import widgets/dialog
+import ../art/stain { Note }
 import ../art/stall { LookalikeCross }
-import ../art/wash { Note }
 import ../names
 import ../play
 import ../rules/queen { Finding }

@@ -37,7 +37,7 @@ test "the dye is the cloth's color, and stops under the bunting where she cried"
   tab = open_noon()
   expect tab.is_disabled("An outrage! Storm off") and tab.is_visible("5 exits left")
   rehearse(tab, "violet fans", round_by_the_east)
-  edge = points_of(tab, ".wash.dye-violet path.pigment")
+  edge = points_of(tab, ".stain.dye-violet path.pigment")
 
   // The outline goes out along one side and back along the other, so its middle is the trail's end.
   (x, y) = edge[edge.size / 2]
@@ -49,7 +49,7 @@ test "a notebook entry picks out its own dye" {
   tab = open_noon()
   for cloth in ["scarlet suns", "violet fans"] { rehearse(tab, cloth, round_by_the_east) }
   tab.click(css(".notebook li:first-child button"))
-  expect tab.count(css(".faded")) == 1 and tab.count(css(".faded .wash.dye-violet")) == 1
+  expect tab.count(css(".faded")) == 1 and tab.count(css(".faded .stain.dye-violet")) == 1
   expect tab.texts(css(".ending")) == ["1"] and tab.count(css(".rim:not(.dye-scarlet)")) == 0
   tab.click(css(".notebook li:first-child button"))
   expect tab.count(css(".faded")) == 0
@@ -138,13 +138,13 @@ fn Stop.is_within(self, distance: Int, point: (Int, Int)) -> Bool {
 
 fn expect_stops(address: Str, stops: [Stop]) {
   tab = open_saved(address)
-  expect tab.count(css(".wash")) == stops.size and tab.count(css(".ending")) == stops.size
+  expect tab.count(css(".stain")) == stops.size and tab.count(css(".ending")) == stops.size
   for i, stop in stops {
-    // The backdrop and the queen come before the washes.
-    wash = ".dried:nth-child({i + 3}) .wash.dye-{stop.dye}"
-    edge = points_of(tab, "{wash} path.pigment")
+    // The backdrop and the queen come before the stains.
+    stain = ".dried:nth-child({i + 3}) .stain.dye-{stop.dye}"
+    edge = points_of(tab, "{stain} path.pigment")
     expect stop.is_within(30, edge[edge.size / 2])
-    expect (tab.count(css("{wash} circle.bleed")) == 1) == stop.is_cry
+    expect (tab.count(css("{stain} circle.bleed")) == 1) == stop.is_cry
 
     // A number on a gate is lifted onto its arch.
     number = place_of(tab, css(".ending.dye-{stop.dye}", text: "{i + 1}"))

@@ -3,10 +3,10 @@ import ../art/ground { Bunting, Gates, Ground }
 import ../art/queen { Mood, Pavilion, Queen }
 import ../art/shapes
 import ../art/skyline { Skyline, Trees }
+import ../art/stain { Endings, Findings, Stain, Streak }
 import ../art/stall { AskedMark, Booth, ChalkCross, LookalikeCross }
 import ../art/unveiling { Bolt, Confetti }
 import ../art/walker { Figure, Walker }
-import ../art/wash { Endings, Findings, Stain, Wash }
 import ../art/watercolor { Sheet }
 import ../play
 import ../rules/chalk { Cross }
@@ -24,7 +24,7 @@ pub view Scene() {
     <Sheet><g transform={at_throne}><Queen finest={play.gossip.finest()} mood={mood()}/></g></Sheet>
     for index, exit in play.exits key index {
       <div class="dried" class.faded={is_faded(index)}>
-        <Sheet><Wash exit={exit} index={index}/></Sheet>
+        <Sheet><Stain exit={exit} index={index}/></Sheet>
       </div>
     }
     <Stalls/>
@@ -108,7 +108,7 @@ fn at_stall(i: Int) -> Text { shapes.moved_to(play.square.plan().center_of(i)) }
 view You() {
   if walk.course is some(course) {
     if play.is_storming {
-      <Stain cloth={play.held} points={course.points_within(walk.paces)} index={play.exits.size}/>
+      <Streak cloth={play.held} points={course.points_within(walk.paces)} index={play.exits.size}/>
     }
     <Walker print={play.held} course={course} paces={walk.paces} is_moving={walk.beat == :walking}/>
   } else {

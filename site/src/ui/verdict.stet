@@ -63,7 +63,7 @@ view WhatNext() {
       "Another {play.square.name} market"
     </button>
     <div>
-      <button class="link" on.click={play.start_over()}>"Wash the square and replay"</button>
+      <button class="link" on.click={play.wash()}>"Wash the square and replay"</button>
       <button class="link" on.click={await copy_link()}>"Dare a friend"</button>
     </div>
   </div>

@@ -7,12 +7,13 @@ import ./cloth { Emblem, Tile }
 import ./shapes
 import ./trail { Trail }
 
-pub view Wash(exit: Exit, index: Int) {
+// All the dye of an exit that has been walked to its end.
+pub view Stain(exit: Exit, index: Int) {
   live walked = Trail.of_exit(exit, index)
 
-  <g class="wash dye-{exit.cloth.dye.name}">
+  <g class="stain dye-{exit.cloth.dye.name}">
     <g filter="url(#dye)">
-      <Stain cloth={exit.cloth} points={@walked.points} index={index}/>
+      <Streak cloth={exit.cloth} points={@walked.points} index={index}/>
       if exit.call is not none { <Splash at={@walked.end()}/> }
     </g>
     for i in 7 + 2 * index..@walked.points.size - 4 by 15 {
@@ -66,7 +67,7 @@ fn end_of(exit: Exit) -> Vector {
   }
 }
 
-pub view Stain(cloth: Print, points: List<Vector>, index: Int) {
+pub view Streak(cloth: Print, points: List<Vector>, index: Int) {
   live phase = 2.0 * F64(index)
 
   <g class="dye-{cloth.dye.name}">
