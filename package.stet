@@ -6,7 +6,7 @@ limits site
   // A view could otherwise learn where the bolts are, by playing on in a copy of the game.
   only site/src/play, site/src/rules/ may use site/src/rules/game.Game.storm_off, site/src/rules/game.Game.stride_to, site/src/rules/game.Game.unveiled, site/src/rules/visit.Visit.replayed
   // Nor may the page ask a market anything new, since the answer could give a bolt away.
-  only site/src/rules/ may use site/src/rules/market.stet except site/src/rules/market.Market.new, site/src/rules/market.Gossip.finest, site/src/rules/market.next_seed
+  only site/src/rules/ may use site/src/rules/market.stet except site/src/rules/market.Market.new, site/src/rules/market.Gossip.finest
   // These may give other numbers in a later Stet, which would change what links and saves mean.
   only site/src/art/skyline may use random.Rng.between, random.Rng.chance
 

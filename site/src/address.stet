@@ -3,28 +3,25 @@ import router
 import widgets/toasts
 import ./ledger
 import ./play
-import ./rules/market { Seed }
-import ./rules/squares { Square }
-import ./rules/visit
+import ./rules/market_name { MarketName }
 
-pub fn of(square: Square, seed: Seed) -> Href { "#{square.name}-{seed}" }
+fn of(name: MarketName) -> Href { "#{name.square.name}-{name.seed}" }
 
-pub fn go_to(square: Square, seed: Seed) { router.push(of(square, seed)) }
+pub fn go_to(name: MarketName) { router.push(of(name)) }
 
 task follow_address {
   restart on router.fragment()
 
-  named = visit.parse_name(router.fragment())
+  named = market_name.parse(router.fragment())
   if named is none and not router.fragment().is_empty() {
     report_bad_link()
   } else if router.arrival != :replaced {
     report_bad_link.stop()
   }
 
-  latest = ledger.latest_square()
-  (square, seed) = named else (latest, ledger.latest_seed(latest))
-  play.enter(square, seed)
-  router.replace(of(square, seed))
+  name = named else ledger.last_market()
+  play.enter(name)
+  router.replace(of(name))
 }
 
 // The message outlasts the correction of the address, but mustn't stay to be read of a later link.

@@ -1,8 +1,8 @@
 // The markets that have been visited in this browser.
 import storage
 import ./rules/history
-import ./rules/market { Seed }
-import ./rules/openings { Opening }
+import ./rules/market_name { MarketName }
+import ./rules/openings
 import ./rules/squares { Square }
 import ./rules/visit { Visit }
 
@@ -14,7 +14,7 @@ live visits = storage.slot(
   on.outside_change: @outside_changes += 1,
 )
 
-live opened_since = storage.slot("opened", List<Opening>())
+live opened_since = storage.slot("opened", List<MarketName>())
 
 // This counts the times that another tab has saved a move.
 pub var outside_changes = 0
@@ -29,22 +29,22 @@ task catch_up {
 }
 
 // What the last move in this market left, if that's remembered.
-pub fn find(square: Square, seed: Seed) -> Visit? {
-  @visits.value.last_where(it => it.is_to(square, seed) and (it.is_played() or it.is_washed))
+pub fn find(name: MarketName) -> Visit? {
+  @visits.value.last_where(it => it.name() == name and (it.is_played() or it.is_washed))
 }
 
-pub fn latest_square() -> Square {
-  @opened_since.value.last()?.square else @visits.value.last()?.square else :morning
+pub fn last_market() -> MarketName {
+  last_market_in(@opened_since.value.last()?.square else @visits.value.last()?.square else :morning)
 }
 
-pub fn latest_seed(square: Square) -> Seed {
-  @opened_since.value.last_where(it => it.square == square)?.seed
-    else @visits.value.last_where(it => it.square == square)?.seed
-    else 1
+pub fn last_market_in(square: Square) -> MarketName {
+  @opened_since.value.last_where(it => it.square == square)
+    else @visits.value.last_where(it => it.square == square)?.name()
+    else MarketName { square, seed: 1 }
 }
 
-pub fn note_opening(square: Square, seed: Seed) {
-  @opened_since.set(openings.after(@opened_since.value, Opening { square, seed }, @visits.value))
+pub fn note_opening(name: MarketName) {
+  @opened_since.set(openings.after(@opened_since.value, name, @visits.value))
 }
 
 pub fn record(latest: Visit) {
@@ -53,9 +53,9 @@ pub fn record(latest: Visit) {
   if not @visits.has_failed { @opened_since.set([]) }
 }
 
-// The first market in this square that hasn't been played to its end, counting on from `first`.
-pub fn first_unfinished(square: Square, first: Seed) -> Seed {
-  var seed: Seed = first
-  while find(square, seed)?.accused is not none { seed = market.next_seed(seed) }
-  seed
+// The first market that hasn't been played to its end, counting on from `first`.
+pub fn first_unfinished(first: MarketName) -> MarketName {
+  var name = first
+  while find(name)?.accused is not none { name = name.next() }
+  name
 }

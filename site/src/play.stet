@@ -7,12 +7,12 @@ import ./rules/chalk { Chalk, Cross }
 import ./rules/deduction { TellingBolt, twin }
 import ./rules/game { Game }
 import ./rules/inquiry
-import ./rules/market { Market, Seed }
+import ./rules/market { Market }
+import ./rules/market_name { MarketName }
 import ./rules/plan { Junction, Stall }
 import ./rules/prints { Print }
 import ./rules/route { Route }
 import ./rules/slips
-import ./rules/squares { Square }
 import ./rules/visit { Visit }
 import ./walk
 
@@ -48,6 +48,7 @@ pub var suspect: Stall? = none
 pub live gossip = @current.market.gossip
 pub live square = @gossip.square
 pub live seed = @current.market.seed
+pub live name = MarketName { square: @square, seed: @seed }
 pub live telling_bolts = deduction.telling_bolts(@gossip)
 pub live chosen_name = names.bolt(@telling_bolts, @chosen)
 pub live stall_count = @gossip.stock.size
@@ -75,13 +76,13 @@ pub live picked_out: List<Int> = match (@answer, @spotlight) {
   else => []
 }
 
-pub fn enter(square: Square, seed: Seed) {
-  resume(ledger.find(square, seed) else Visit { square, seed })
-  ledger.note_opening(square, seed)
+pub fn enter(name: MarketName) {
+  resume(ledger.find(name) else Visit.empty(name))
+  ledger.note_opening(name)
 }
 
 pub fn wash() {
-  resume(Visit { square: @square, seed: @seed })
+  resume(Visit.empty(@name))
   save()
 }
 
@@ -110,7 +111,7 @@ task follow_other_tabs {
   run while ledger.outside_changes > 0
   restart on ledger.outside_changes
 
-  saved = ledger.find(@square, @seed) else return
+  saved = ledger.find(@name) else return
   @chalked = saved.chalk()
   played = saved.replayed()
   if played == @current { return }

@@ -32,7 +32,7 @@ pub fn after(visits: [Visit], latest: Visit) -> List<Visit> {
     }
   }
 
-  var all = visits.filter(it => not it.is_to(latest.square, latest.seed)) + [latest]
+  var all = visits.filter(it => it.name() != latest.name()) + [latest]
   prove identical(all, others + [latest])
 
   // A save that somehow has more than the limit isn't cut down to it.
@@ -54,8 +54,7 @@ fn forget_oldest(edit visits: List<Visit>) {
   claim if (old visits).count(has_progress) > 1 { visits.last() == (old visits).last() }
 
   oldest = visits.find_where(it => it.is_played()) else panic("no market has been played")
-  (square, seed) = (visits[oldest].square, visits[oldest].seed)
-  visits[oldest] = Visit { square, seed }
+  visits[oldest] = Visit.empty(visits[oldest].name())
 }
 
 fn forget_oldest_wash(edit visits: List<Visit>) {

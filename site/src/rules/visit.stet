@@ -5,6 +5,7 @@ import ./chalk { Chalk, Cross }
 import ./deduction { twin }
 import ./game { Game }
 import ./market { Market, Seed }
+import ./market_name { MarketName }
 import ./plan { Junction, Stall }
 import ./prints { Print }
 import ./route { Route }
@@ -46,11 +47,13 @@ pub fn Visit.of(played: Game, drawn: Chalk) -> Visit {
   }
 }
 
+pub fn Visit.empty(name: MarketName) -> Visit { Visit { square: name.square, seed: name.seed } }
+
 pub fn Visit.chalk(self) -> Chalk {
   Chalk(@chalked.map(stall => Cross { bolt: twin, stall }) + @lookalike_chalk)
 }
 
-pub fn Visit.is_to(self, square: Square, seed: Seed) -> Bool { @square == square and @seed == seed }
+pub fn Visit.name(self) -> MarketName { MarketName { square: @square, seed: @seed } }
 
 pub fn Visit.is_played(self) -> Bool {
   not @moves.is_empty()
@@ -80,10 +83,4 @@ pub fn parse_list(text: Str) -> List<Visit>? {
     entries = try json.try_decode<List<json.RawJson>>(text)
     entries.filter_map(entry => json.try_decode<Visit>(entry.text()))
   }
-}
-
-// Reads a market's name from a link, such as "noon-12".
-pub fn parse_name(name: Str) -> (Square, Seed)? {
-  (square, some(seed)) = name.cut('-') else return none
-  (try Square.from_name(square), try Seed.of(try seed.to_int()))
 }

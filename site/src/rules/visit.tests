@@ -1,8 +1,5 @@
 import ./helpers { noon_route, wander }
 
-expect parse_name("noon-12") == some((Square.noon, 12))
-expect parse_name(each("", "noon", "noon-0", "noon-1000000", "night-1", "noon--1")) is none
-
 expect parse_list(`[null, {"square": "dusk", "seed": 4, "later": "field"}, [], {"seed": 1e999}]`)
   == some([Visit { square: :dusk, seed: 4 }])
 

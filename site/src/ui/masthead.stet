@@ -4,6 +4,7 @@ import ../address
 import ../ledger
 import ../play
 import ../rules/market { Seed }
+import ../rules/market_name { MarketName }
 import ../rules/squares { Square }
 import ../sound { SoundSwitch }
 import ./help { Help }
@@ -15,13 +16,13 @@ pub view Masthead() {
       for square in Square.all {
         <button
           aria-pressed={square == play.square}
-          on.click={if square != play.square { address.go_to(square, ledger.latest_seed(square)) }}
+          on.click={if square != play.square { address.go_to(ledger.last_market_in(square)) }}
         >
           {square.label}
         </button>
       }
     </nav>
-    <MarketNumber key={(play.square, play.seed)}/>
+    <MarketNumber key={play.name}/>
     <div class="tools"><SoundSwitch/><Help/></div>
   </header>
 }
@@ -29,7 +30,7 @@ pub view Masthead() {
 view MarketNumber() {
   var typed: Seed? = play.seed
 
-  <form on.submit={if @typed is some(seed) { address.go_to(play.square, seed) }}>
+  <form on.submit={if @typed is some(seed) { address.go_to(MarketName { ..play.name, seed }) }}>
     <label>
       "No." <input aria-label="Market number" inputmode="numeric" required value={edit @typed}/>
     </label>

@@ -8,7 +8,6 @@ import ../names
 import ../play
 import ../rules/deduction { twin }
 import ../rules/inquiry
-import ../rules/market
 import ../rules/plan { Stall }
 import ../rules/reasons { Spot }
 import ../rules/squares { Square }
@@ -70,13 +69,8 @@ view WhatNext() {
 }
 
 fn visit_next(square: Square) {
-  first = if square == play.square {
-    market.next_seed(play.seed)
-  } else {
-    ledger.latest_seed(square)
-  }
-
-  address.go_to(square, ledger.first_unfinished(square, first))
+  first = if square == play.square { play.name.next() } else { ledger.last_market_in(square) }
+  address.go_to(ledger.first_unfinished(first))
 }
 
 fn copy_link() {
