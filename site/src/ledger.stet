@@ -30,7 +30,7 @@ task catch_up {
 
 // What the last move in this market left, if that's remembered.
 pub fn find(name: MarketName) -> Visit? {
-  @visits.value.last_where(it => it.name() == name and (it.is_played() or it.is_washed))
+  @visits.value.last_where(it => it.name() == name and it.status() != :empty)
 }
 
 pub fn last_market() -> MarketName {

@@ -20,9 +20,9 @@ test "near the limit, each square keeps its last market, and no other unplayed o
   }
 }
 
-test "the last 200 washes are remembered, beside 200 played markets" {
+test "the last 200 wipes are remembered, beside 200 played markets" {
   games = List.filled_by(200, i => Visit { square: :dusk, seed: i + 1, accused: 0 })
-  washes = List.filled_by(201, i => Visit { square: :noon, seed: i + 1, is_washed: true })
-  visits = after(games + washes[..199], washes[199])
-  expect visits == games + washes[..200] and after(visits, washes[200]) == games + washes[1..]
+  wipes = List.filled_by(201, i => Visit { square: :noon, seed: i + 1, is_wiped: true })
+  visits = after(games + wipes[..199], wipes[199])
+  expect visits == games + wipes[..200] and after(visits, wipes[200]) == games + wipes[1..]
 }

@@ -14,9 +14,12 @@ pub fn after(opened: [MarketName], latest: MarketName, visits: [Visit]) -> List<
 
 // The visits, with those that have been opened brought to the end.
 pub fn merged(opened: [MarketName], visits: [Visit]) -> List<Visit> {
-  // No game or wash is lost, changed or made up.
-  claim is_permutation(result.filter(it => it.is_played()), visits.filter(it => it.is_played()))
-  claim is_permutation(result.filter(it => it.is_washed), visits.filter(it => it.is_washed))
+  // No game or wipe is lost, changed or made up.
+  claim is_permutation(
+    result.filter(it => it.status() == :played),
+    visits.filter(it => it.status() == :played),
+  )
+  claim is_permutation(result.filter(it => it.is_wiped), visits.filter(it => it.is_wiped))
 
   unsaved =
     opened.filter(it => not visits.any(saved => saved.name() == it)).map(it => Visit.empty(it))

@@ -21,30 +21,53 @@ pub data Visit {
   // The twin's crosses are kept apart, since older saves have only those.
   chalked: List<Stall> = [],
   lookalike_chalk: List<Cross> = [],
-  // The player has left nothing here, by a wash or by rubbing out the last cross. That clears every
-  // tab, unlike an entry that's empty because it was only opened, or was dropped to make room.
-  is_washed: Bool = false,
+  // This counts only if the lists above are empty and there's no stride, so ask `status`.
+  is_wiped: Bool = false,
 }
 
 pub Move is Json
-pub Visit is Json { removed = ["is_forgotten"] }
 
+pub Visit is Json {
+  is_wiped as "is_washed"
+  removed = ["is_forgotten"]
+}
+
+pub type Status =
+  // It has an exit, a stride or a cross.
+  | played
+  // A move left nothing here, by a wash or by rubbing out the last cross. Other tabs follow suit.
+  | wiped
+  // It's only a name, since the market was just opened, or was dropped to make room. That says
+  // nothing of the game, so a tab that has one keeps it.
+  | empty
+
+pub fn Visit.status(self) -> Status {
+  has_chalk = not @chalked.is_empty() or not @lookalike_chalk.is_empty()
+  if not @moves.is_empty() or @accused is not none or has_chalk { return :played }
+  if @is_wiped { :wiped } else { :empty }
+}
+
+// What a move leaves.
 pub fn Visit.of(played: Game, drawn: Chalk) -> Visit {
   claim every cross: Cross {
     result.chalk().crosses.has(cross) == drawn.crosses.has(cross)
   }
 
-  claim result.is_washed == not result.is_played()
+  spec is_bare = played.exits.size == 0 and played.accused is none and drawn.crosses.size == 0
+  claim result.status() == if is_bare { Status.wiped } else { Status.played }
+  claim result.is_wiped == is_bare
 
-  Visit {
+  var left = Visit {
     square: played.market.gossip.square,
     seed: played.market.seed,
     moves: played.exits.map(exit => Move { cloth: exit.cloth, steps: exit.route.stops[1..] }),
     accused: played.accused,
     chalked: drawn.crosses.filter(cross => cross.bolt == twin).map(cross => cross.stall),
     lookalike_chalk: drawn.crosses.filter(cross => cross.bolt != twin),
-    is_washed: played.exits.is_empty() and not played.is_over() and drawn.crosses.is_empty(),
   }
+
+  left.is_wiped = left.status() != :played
+  left
 }
 
 pub fn Visit.empty(name: MarketName) -> Visit { Visit { square: name.square, seed: name.seed } }
@@ -54,13 +77,6 @@ pub fn Visit.chalk(self) -> Chalk {
 }
 
 pub fn Visit.name(self) -> MarketName { MarketName { square: @square, seed: @seed } }
-
-pub fn Visit.is_played(self) -> Bool {
-  not @moves.is_empty()
-    or @accused is not none
-    or not @chalked.is_empty()
-    or not @lookalike_chalk.is_empty()
-}
 
 // Moves that the rules refuse are left out.
 pub fn Visit.replayed(self) -> Game {

@@ -7,8 +7,17 @@ test "an old save's chalk is the twin's, and a look-alike's alone makes a market
   before = json.decode<Visit>(`{"square": "noon", "seed": 1, "chalked": [6, 0]}`)
   expect before.chalk().crosses == [Cross { bolt: 0, stall: 6 }, Cross { bolt: 0, stall: 0 }]
   game = Game(Market(:noon, 1))
-  expect Visit.of(game, Chalk([Cross { bolt: 2, stall: 11 }])).is_played()
-  expect not Visit.of(game, Chalk([])).is_played()
+  expect Visit.of(game, Chalk([Cross { bolt: 2, stall: 11 }])).status() == :played
+  expect Visit.of(game, Chalk([])).status() == :wiped
+}
+
+test "an entry that has a cross is played, even if it's marked as washed" {
+  (fields, status) = each(
+    (`"is_washed": false`, Status.empty),
+    (`"is_washed": true`, Status.wiped),
+    (`"is_washed": true, "chalked": [0]`, Status.played),
+  )
+  expect json.decode<Visit>(`{"square": "noon", "seed": 1, ` + "{fields}}").status() == status
 }
 
 test "a saved game comes back as it was" (
