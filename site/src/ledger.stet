@@ -1,12 +1,10 @@
-// The markets that have been visited in this browser.
+// Keeps the history in this browser's storage. rules/history.stet says what its two lists mean.
 import storage
 import ./rules/history
 import ./rules/market_name { MarketName }
-import ./rules/openings
 import ./rules/squares { Square }
 import ./rules/visit { Visit }
 
-// The games as of the last move, with the latest last.
 live visits = storage.slot(
   "visits",
   List<Visit>(),
@@ -14,7 +12,7 @@ live visits = storage.slot(
   on.outside_change: @outside_changes += 1,
 )
 
-live opened_since = storage.slot("opened", List<MarketName>())
+live opened = storage.slot("opened", List<MarketName>())
 
 // This counts the times that another tab has saved a move.
 pub var outside_changes = 0
@@ -24,33 +22,25 @@ task catch_up {
   loop {
     await Window.wait_for(["visibilitychange"])
     @visits.read_again()
-    @opened_since.read_again()
+    @opened.read_again()
   }
 }
 
-// What the last move in this market left, if that's remembered.
-pub fn find(name: MarketName) -> Visit? {
-  @visits.value.last_where(it => it.name() == name and it.status() != :empty)
-}
-
-pub fn last_market() -> MarketName {
-  last_market_in(@opened_since.value.last()?.square else @visits.value.last()?.square else :morning)
-}
+pub fn find(name: MarketName) -> Visit? { history.find(@visits.value, name) }
+pub fn last_market() -> MarketName { history.last_market(@visits.value, @opened.value) }
 
 pub fn last_market_in(square: Square) -> MarketName {
-  @opened_since.value.last_where(it => it.square == square)
-    else @visits.value.last_where(it => it.square == square)?.name()
-    else MarketName { square, seed: 1 }
+  history.last_market_in(@visits.value, @opened.value, square)
 }
 
 pub fn note_opening(name: MarketName) {
-  @opened_since.set(openings.after(@opened_since.value, name, @visits.value))
+  @opened.set(history.after_opening(@visits.value, @opened.value, name))
 }
 
 pub fn record(latest: Visit) {
-  since = @opened_since.value
-  @visits.change(all => all = history.after(openings.merged(since, all), latest))
-  if not @visits.has_failed { @opened_since.set([]) }
+  since = @opened.value
+  @visits.change(all => all = history.after_move(all, since, latest))
+  if not @visits.has_failed { @opened.set([]) }
 }
 
 // The first market that hasn't been played to its end, counting on from `first`.

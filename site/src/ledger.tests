@@ -86,8 +86,8 @@ test "a square's last market, once forgotten, is still its button's and stays in
 }
 
 test "a finished market outlasts 200 that were only opened" {
-  opened = List.filled_by(199, i => json.encode(Visit { square: :dusk, seed: i + 1 }))
-  tab = open_with_entries([finished_noon(2027)] + opened, "/#dusk-200")
+  only_opened = List.filled_by(199, i => json.encode(Visit { square: :dusk, seed: i + 1 }))
+  tab = open_with_entries([finished_noon(2027)] + only_opened, "/#dusk-200")
   tab.visit("/#noon-2027")
   expect tab.is_visible(css(".verdict"))
 }

@@ -103,13 +103,3 @@ pub fn random_game(square: Square, seed: Seed, exits: Int) -> Visit {
 
   game
 }
-
-// With so few seeds, steps often come back to a market.
-pub type FewSeeds = Int where 1 <= it <= 4
-
-// A save of 199 played markets: dusk-1, and then noon-2 to noon-199.
-pub fn one_short_of_the_limit() -> List<Visit> {
-  List.filled_by(199, i => {
-    Visit { square: if i == 0 { :dusk } else { :noon }, seed: i + 1, chalked: [0] }
-  })
-}

@@ -1,8 +1,66 @@
-// Which markets are remembered. The one that was opened most recently is last.
+// What the browser remembers, which is two lists. In each, the market that was opened last is last.
+//
+// - `visits` has the games, as the last move left them.
+// - `opened` has the names of the markets that have been opened since. They're saved apart, so that
+//   opening a market can't cost a move. The next move merges them into `visits`.
+import ./market_name { MarketName }
+import ./squares { Square }
 import ./visit { Status, Visit }
 
 const most_played = 200
 const most_wiped = 200
+
+fn oldest_first(visits: [Visit], opened: [MarketName]) -> List<MarketName> {
+  visits.map(it => it.name()) + opened
+}
+
+// Where the bare address leads.
+pub fn last_market(visits: [Visit], opened: [MarketName]) -> MarketName {
+  oldest_first(visits, opened).last() else MarketName { square: :morning, seed: 1 }
+}
+
+// Where a square's button leads.
+pub fn last_market_in(visits: [Visit], opened: [MarketName], square: Square) -> MarketName {
+  oldest_first(visits, opened).last_where(it => it.square == square)
+    else MarketName { square, seed: 1 }
+}
+
+// What the last move in this market left, if that's remembered.
+pub fn find(visits: [Visit], name: MarketName) -> Visit? {
+  visits.last_where(it => it.name() == name and it.status() != :empty)
+}
+
+// Gives the new `opened`. A market with nothing saved matters only while it's its square's last.
+pub fn after_opening(
+  visits: [Visit],
+  opened: [MarketName],
+  latest: MarketName,
+) -> List<MarketName> {
+  claim result.last() == latest
+
+  opened.filter(it => {
+    it != latest and (it.square != latest.square or visits.any(saved => saved.name() == it))
+  }) + [latest]
+}
+
+// Gives the new `visits`, after which `opened` starts afresh.
+pub fn after_move(visits: [Visit], opened: [MarketName], latest: Visit) -> List<Visit> {
+  with_latest(merged(visits, opened), latest)
+}
+
+// The visits, with those that have been opened brought to the end.
+fn merged(visits: [Visit], opened: [MarketName]) -> List<Visit> {
+  // No game or wipe is lost, changed or made up.
+  claim is_permutation(
+    result.filter(it => it.status() == :played),
+    visits.filter(it => it.status() == :played),
+  )
+  claim is_permutation(result.filter(it => it.is_wiped), visits.filter(it => it.is_wiped))
+
+  unsaved =
+    opened.filter(it => not visits.any(saved => saved.name() == it)).map(it => Visit.empty(it))
+  (visits + unsaved).sorted_by(it => opened.find(it.name()) else -1)
+}
 
 spec fn has_progress(it: Visit) -> Bool {
   it.moves.size > 0 or it.accused is not none or it.chalked.size > 0 or it.lookalike_chalk.size > 0
@@ -14,8 +72,8 @@ spec fn is_elsewhere(it: Visit, other: Visit) -> Bool {
   it.square != other.square or it.seed != other.seed
 }
 
-// What's remembered once a move has been made in a market.
-pub fn after(visits: [Visit], latest: Visit) -> List<Visit> {
+// Puts this entry last, in place of its market's old one, and keeps to the limits.
+fn with_latest(visits: [Visit], latest: Visit) -> List<Visit> {
   spec others = visits.filter(it => is_elsewhere(it, latest))
   spec played = (others + [latest]).filter(has_progress)
   spec is_one_too_many = played.size > 200 and played.size > visits.count(has_progress)
@@ -61,7 +119,7 @@ fn forget_oldest(edit visits: List<Visit>, status: Status) {
   visits[oldest] = Visit.empty(visits[oldest].name())
 }
 
-// An empty entry matters only while its square's button leads to it.
+// An empty entry matters only while it's its square's last.
 fn worth_keeping(visits: [Visit]) -> List<Visit> {
   claim result.filter(has_progress) == visits.filter(has_progress)
   claim result.filter(is_wipe) == visits.filter(is_wipe)
