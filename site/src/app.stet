@@ -5,6 +5,7 @@ import ./art/watercolor { Filters }
 import ./ledger
 import ./play
 import ./sound { Balafon, WebAudio }
+import ./tab/taps
 import ./ui/asking
 import ./ui/bolts { Bolts }
 import ./ui/cloths { Cloths, Goal }
@@ -43,7 +44,7 @@ view Page() {
           none => {
             <Goal/>
             <Cloths/>
-            if play.is_choosing { <Stride/> } else { <Departure/> }
+            if taps.is_choosing { <Stride/> } else { <Departure/> }
           }
         }
         <Bolts/>

@@ -14,6 +14,7 @@ import ./rules/prints { Print }
 import ./rules/route { Route }
 import ./rules/slips
 import ./rules/visit { Visit }
+import ./tab/taps
 import ./walk
 
 pub var current = Game(Market(:morning, 1))
@@ -38,12 +39,8 @@ pub var is_checking = false
 // The suspects that your niece has named, for as long as her advice stands.
 pub var whisper: List<Stall>? = none
 
-// Whether the next stall that's tapped is a question for her, and the stall whose answer stands.
-pub var is_asking = false
+// The stall about which her answer stands.
 pub var asked: Stall? = none
-
-pub var is_choosing = false
-pub var suspect: Stall? = none
 
 pub live gossip = @current.market.gossip
 pub live square = @gossip.square
@@ -53,7 +50,7 @@ pub live telling_bolts = deduction.telling_bolts(@gossip)
 pub live chosen_name = names.bolt(@telling_bolts, @chosen)
 pub live stall_count = @gossip.stock.size
 pub live is_deciding = not @current.is_over() and not walk.is_under_way
-pub live can_trace = @is_deciding and not @is_choosing and @current.exits_left() > 0
+pub live can_trace = @is_deciding and not taps.is_choosing and @current.exits_left() > 0
 pub live is_storming = not @current.is_over() and walk.is_under_way
 pub live is_unveiled = @current.is_over() and not walk.is_under_way
 pub live unveiled = if @is_unveiled { @current.unveiled() } else { none }
@@ -99,7 +96,7 @@ fn clear_choices() {
   @spotlight = none
   @is_checking = false
   leave_questions()
-  stop_choosing()
+  taps.stop_choosing()
   clear_route()
 }
 
@@ -193,18 +190,15 @@ pub fn toggle_chalk(stall: Stall) {
 
 pub fn set_checking(is_on: Bool) { @is_checking = is_on }
 
-pub fn begin_asking() { @is_asking = true }
-pub fn stop_asking() { @is_asking = false }
 pub fn dismiss_answer() { @asked = none }
 
 pub fn ask_about(stall: Stall) {
-  @is_asking = false
   @asked = stall
   @spotlight = none
 }
 
 fn leave_questions() {
-  stop_asking()
+  taps.stop_asking()
   dismiss_answer()
 }
 
@@ -223,20 +217,8 @@ pub fn take_advice() {
   if @chalked != before { save() }
 }
 
-pub fn begin_choosing() {
-  stop_asking()
-  @is_choosing = true
-}
-
-pub fn choose(stall: Stall) { @suspect = stall }
-
-pub fn stop_choosing() {
-  @is_choosing = false
-  @suspect = none
-}
-
 pub fn stride() {
-  stall = @suspect else return
+  stall = taps.suspect else return
   @current.stride_to(stall)
   save()
   clear_choices()

@@ -4,13 +4,14 @@ import ../play
 import ../rules/inquiry { Answer }
 import ../rules/plan { Stall }
 import ../rules/reasons { Spot }
+import ../tab/taps
 import ../walk
 import ../zuzu
 import ./checking { CheckLine, CheckSwitch }
 
 pub view Asking() {
   <div class="buttons">
-    if play.is_asking {
+    if taps.next == :ask {
       <p class="invitation">
         "Tap a stall, and Zuzu will say if it could hide {play.chosen_name}."
       </p>
@@ -27,13 +28,13 @@ pub view Asking() {
 }
 
 fn begin() {
-  play.begin_asking()
+  taps.begin_asking()
   Window.focus("stall-button-0")
 }
 
 pub fn back_out() {
-  if not play.is_asking { return }
-  play.stop_asking()
+  if taps.next != :ask { return }
+  taps.stop_asking()
   Window.focus("ask")
 }
 

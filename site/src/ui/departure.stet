@@ -1,6 +1,7 @@
 // The controls for making an exit.
 import icons { Icon }
 import ../play
+import ../tab/taps
 import ../walk
 import ./niece { AskNiece, Whisper }
 
@@ -15,7 +16,7 @@ pub view Departure() {
         class.primary={play.current.exits_left() == 0}
         disabled={not play.is_deciding}
         on.click={
-          play.begin_choosing()
+          taps.begin_choosing()
           Window.focus("stride")
         }
       >

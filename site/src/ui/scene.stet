@@ -12,8 +12,9 @@ import ../play
 import ../rules/chalk { Cross }
 import ../rules/deduction { TellingBolt, twin }
 import ../rules/plan { Stall }
+import ../tab/taps
 import ../walk
-import ./stride { StallButtons }
+import ./stalls { StallButtons }
 import ./waymarks { Waymarks }
 
 const at_throne = "translate(550 252)"
@@ -28,7 +29,7 @@ pub view Scene() {
       </div>
     }
     <Stalls/>
-    if play.is_asking or not play.current.is_over() { <StallButtons/> }
+    if taps.next == :ask or not play.current.is_over() { <StallButtons/> }
     if play.can_trace { <Waymarks/> }
     <Sheet><Endings exits={play.exits} picked_out={play.picked_out}/></Sheet>
     <Sheet><You/></Sheet>

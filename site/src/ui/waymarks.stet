@@ -5,6 +5,7 @@ import ../names
 import ../play
 import ../rules/plan { Junction }
 import ../rules/vector { Vector }
+import ../tab/taps
 import ../walk
 
 // How close a drag has to come to a junction, in the picture's units.
@@ -47,7 +48,7 @@ pub view Waymarks() {
   // route.
   <div
     class="waymarks dye-{play.held.dye.name}"
-    hidden={play.is_asking}
+    hidden={taps.next == :ask}
     role="group"
     aria-label="Your route"
     on.pointermove={drag(event)}
