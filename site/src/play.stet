@@ -2,27 +2,20 @@
 import ./art/trail { Trail }
 import ./ledger
 import ./names
-import ./rules/advice
 import ./rules/chalk { Chalk, Cross }
 import ./rules/deduction { TellingBolt, twin }
 import ./rules/game { Game }
 import ./rules/inquiry
 import ./rules/market { Market }
 import ./rules/market_name { MarketName }
-import ./rules/plan { Junction, Stall }
-import ./rules/prints { Print }
-import ./rules/route { Route }
+import ./rules/plan { Stall }
 import ./rules/slips
 import ./rules/visit { Visit }
+import ./tab/draft
 import ./tab/taps
 import ./walk
 
 pub var current = Game(Market(:morning, 1))
-pub var held = @current.market.gossip.finest()
-
-// The route that's being traced, and whether the last attempt to lengthen it was refused.
-pub var path = Route(:morning)
-pub var is_blocked = false
 
 // The exit whose entry the player has picked out.
 var spotlight: Int? = none
@@ -36,9 +29,6 @@ pub var chalked = Chalk([])
 // Whether your niece is looking the chalk over.
 pub var is_checking = false
 
-// The suspects that your niece has named, for as long as her advice stands.
-pub var whisper: List<Stall>? = none
-
 // The stall about which her answer stands.
 pub var asked: Stall? = none
 
@@ -50,7 +40,6 @@ pub live telling_bolts = deduction.telling_bolts(@gossip)
 pub live chosen_name = names.bolt(@telling_bolts, @chosen)
 pub live stall_count = @gossip.stock.size
 pub live is_deciding = not @current.is_over() and not walk.is_under_way
-pub live can_trace = @is_deciding and not taps.is_choosing and @current.exits_left() > 0
 pub live is_storming = not @current.is_over() and walk.is_under_way
 pub live is_unveiled = @current.is_over() and not walk.is_under_way
 pub live unveiled = if @is_unveiled { @current.unveiled() } else { none }
@@ -92,12 +81,12 @@ fn resume(saved: Visit) {
 }
 
 fn clear_choices() {
-  @held = @gossip.finest()
+  draft.put_cloth_back()
   @spotlight = none
   @is_checking = false
   leave_questions()
   taps.stop_choosing()
-  clear_route()
+  draft.clear_route()
 }
 
 fn save() { ledger.record(Visit.of(@current, @chalked)) }
@@ -116,51 +105,21 @@ task follow_other_tabs {
   walk.return_to_queen()
   @current = played
   @spotlight = none
-  @whisper = none
+  draft.dismiss_advice()
   @asked = none
-  if @current.is_over() { clear_choices() } else if @current.exits_left() == 0 { clear_route() }
-}
-
-pub fn pick_up(cloth: Print) {
-  if walk.is_under_way { return }
-  walk.return_to_queen()
-  @held = cloth
-  @whisper = none
-}
-
-fn set_path(traced: Route) {
-  @path = traced
-  @is_blocked = false
-  @whisper = none
-}
-
-pub fn clear_route() { set_path(Route(@square)) }
-
-pub fn step_back() {
-  var shorter = copy @path
-  shorter.step_back()
-  set_path(shorter)
-}
-
-pub fn head_for(junction: Junction) {
-  // Someone who has reached a gate can still change their mind.
-  var inside = copy @path
-  if inside.leads_out() { inside.step_back() }
-  if inside.led_to(junction) is some(traced) { set_path(traced) } else { @is_blocked = true }
-}
-
-// A drag may skip one junction, but brushing against a distant one changes nothing.
-pub fn drag_to(junction: Junction) {
-  traced = @path.led_to(junction) else return
-  if traced.stops.size - @path.stops.size is -1 | 1 | 2 { set_path(traced) }
+  if @current.is_over() {
+    clear_choices()
+  } else if @current.exits_left() == 0 {
+    draft.clear_route()
+  }
 }
 
 pub fn storm_off() {
-  if not @current.storm_off(@held, @path) { return }
+  if not @current.storm_off(draft.held, draft.path) { return }
   save()
   @spotlight = none
   leave_questions()
-  clear_route()
+  draft.clear_route()
   index = @current.exits.size - 1
   walk.perform(Trail.of_exit(@current.exits[index], index))
 }
@@ -205,13 +164,7 @@ fn leave_questions() {
 pub fn take_advice() {
   leave_questions()
   suspects = deduction.suspects(@gossip, @exits)
-  if suspects.size > 1 and @current.exits_left() > 0 {
-    best = advice.best_exit(@gossip, @exits)
-    pick_up(best.cloth)
-    set_path(best.route)
-  }
-
-  @whisper = suspects
+  draft.hear_advice(suspects)
   before = copy @chalked
   @chalked.redraw_twin(@square.plan().stalls().filter(stall => not suspects.has(stall)))
   if @chalked != before { save() }

@@ -2,6 +2,7 @@
 import ../art/cloth { CutFrom, Swatch }
 import ../play
 import ../rules/prints { Print }
+import ../tab/draft
 import ../walk
 
 pub view Goal() {
@@ -28,9 +29,9 @@ view Cloth(print: Print) {
   <button
     class="plain cloth"
     aria-label="Pick up {print.name()}"
-    aria-pressed={print == play.held}
-    disabled={walk.is_under_way and print != play.held}
-    on.click={play.pick_up(print)}
+    aria-pressed={print == draft.held}
+    disabled={walk.is_under_way and print != draft.held}
+    on.click={draft.pick_up(print)}
   >
     <svg viewBox="0 0 96 84" aria-hidden="true">
       <path class="rod" d="M2 7H94"/>
@@ -51,12 +52,12 @@ view Cloth(print: Print) {
 }
 
 view Stock() {
-  live feared = play.gossip.stock.filter(bolt => bolt.resembles(play.held))
-  live harmless = play.gossip.stock.filter(bolt => not bolt.resembles(play.held))
+  live feared = play.gossip.stock.filter(bolt => bolt.resembles(draft.held))
+  live harmless = play.gossip.stock.filter(bolt => not bolt.resembles(draft.held))
 
   <div class="stock">
     <p>
-      "Each rival hides one bolt. She’ll cry at {play.held.dye.name} or {play.held.motif.name}:"
+      "Each rival hides one bolt. She’ll cry at {draft.held.dye.name} or {draft.held.motif.name}:"
     </p>
     <ul class="feared">
       for bolt in @feared key bolt.name() {

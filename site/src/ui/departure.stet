@@ -1,6 +1,7 @@
 // The controls for making an exit.
 import icons { Icon }
 import ../play
+import ../tab/draft
 import ../tab/taps
 import ../walk
 import ./niece { AskNiece, Whisper }
@@ -33,7 +34,7 @@ view RouteButtons() {
     <button
       id="storm-off"
       class="primary"
-      disabled={not play.path.leads_out()}
+      disabled={not draft.path.leads_out()}
       on.click={play.storm_off()}
     >
       "An outrage! Storm off"
@@ -52,8 +53,8 @@ view Erasers() {
       class="icon"
       aria-label="Step back"
       title="Step back"
-      disabled={not play.path.is_begun()}
-      on.click={play.step_back()}
+      disabled={not draft.path.is_begun()}
+      on.click={draft.step_back()}
     >
       <Icon name={icons.undo_2}/>
     </button>
@@ -61,8 +62,8 @@ view Erasers() {
       class="icon"
       aria-label="Rub out the route"
       title="Rub out the route"
-      disabled={not play.path.is_begun()}
-      on.click={play.clear_route()}
+      disabled={not draft.path.is_begun()}
+      on.click={draft.clear_route()}
     >
       <Icon name={icons.eraser}/>
     </button>
@@ -75,12 +76,12 @@ fn prompt() -> Text {
     return "Nobody would believe another exit. It’s time to stride to the stall that you suspect."
   }
 
-  if play.is_blocked {
+  if draft.is_blocked {
     return "Not that way. You’d have to cross your own path to get out, and you have your dignity."
   }
 
-  if play.path.gate() is some(gate) {
-    chances = play.path.gaps().count(gap => gap is not none)
+  if draft.path.gate() is some(gate) {
+    chances = draft.path.gaps().count(gap => gap is not none)
     if chances == 0 {
       return "This way to {gate} never passes between two stalls, so you’d learn nothing."
     }
@@ -88,6 +89,6 @@ fn prompt() -> Text {
     return "This way to {gate} passes between {chances.with_noun("pair", "pairs")} of stalls."
   }
 
-  if play.path.is_begun() { return "Keep going until you reach one of the four gates." }
+  if draft.path.is_begun() { return "Keep going until you reach one of the four gates." }
   "Tap or drag along the dots, from the queen to a gate. She can only cry out as you pass under bunting."
 }

@@ -6,6 +6,7 @@ import ../art/stall { LookalikeCross }
 import ../names
 import ../play
 import ../rules/queen { Finding }
+import ../tab/draft
 
 pub view Help() {
   var is_open = false
@@ -77,5 +78,5 @@ view Questions() {
 }
 
 view Sample(finding: Finding) {
-  <svg viewBox="-18 -22 40 40" aria-hidden="true"><Note print={play.held} finding={finding}/></svg>
+  <svg viewBox="-18 -22 40 40" aria-hidden="true"><Note print={draft.held} finding={finding}/></svg>
 }

@@ -1,6 +1,7 @@
 // Your niece Zuzu has heard everything that you have, and nothing more.
 import ../names
 import ../play
+import ../tab/draft
 
 pub view AskNiece() {
   <button disabled={not play.is_deciding} on.click={play.take_advice()}>"Ask your niece"</button>
@@ -8,7 +9,7 @@ pub view AskNiece() {
 
 pub view Whisper() {
   <div role="status">
-    if play.whisper is some(suspects) {
+    if draft.whisper is some(suspects) {
       <p class="whisper"><cite>"Zuzu whispers: "</cite><span>{words(suspects)}</span></p>
     }
   </div>
@@ -26,5 +27,5 @@ fn words(suspects: [Int]) -> Text {
   }
 
   if play.current.exits_left() == 0 { return "{standing} You’ll have to guess, Auntie." }
-  "{standing} Take the {play.held.name()}, Auntie, and go the way I’ve drawn."
+  "{standing} Take the {draft.held.name()}, Auntie, and go the way I’ve drawn."
 }

@@ -12,6 +12,7 @@ import ../play
 import ../rules/chalk { Cross }
 import ../rules/deduction { TellingBolt, twin }
 import ../rules/plan { Stall }
+import ../tab/draft
 import ../tab/taps
 import ../walk
 import ./stalls { StallButtons }
@@ -30,7 +31,7 @@ pub view Scene() {
     }
     <Stalls/>
     if taps.next == :ask or not play.current.is_over() { <StallButtons/> }
-    if play.can_trace { <Waymarks/> }
+    if draft.can_trace { <Waymarks/> }
     <Sheet><Endings exits={play.exits} picked_out={play.picked_out}/></Sheet>
     <Sheet><You/></Sheet>
     if mood() == :saluting { <Sheet><Confetti cloths={play.gossip.cloths}/></Sheet> }
@@ -109,10 +110,15 @@ fn at_stall(i: Int) -> Text { shapes.moved_to(play.square.plan().center_of(i)) }
 view You() {
   if walk.course is some(course) {
     if play.is_storming {
-      <Streak cloth={play.held} points={course.points_within(walk.paces)} index={play.exits.size}/>
+      <Streak cloth={draft.held} points={course.points_within(walk.paces)} index={play.exits.size}/>
     }
-    <Walker print={play.held} course={course} paces={walk.paces} is_moving={walk.beat == :walking}/>
+    <Walker
+      print={draft.held}
+      course={course}
+      paces={walk.paces}
+      is_moving={walk.beat == :walking}
+    />
   } else {
-    <Figure print={play.held} at={walker.haggling_place}/>
+    <Figure print={draft.held} at={walker.haggling_place}/>
   }
 }

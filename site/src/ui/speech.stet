@@ -3,6 +3,7 @@ import ../lines
 import ../names
 import ../play
 import ../rules/plan { Stall }
+import ../tab/draft
 import ../walk
 
 live turn = 5 * play.seed + 2 * Int(play.square) + play.current.exits.size + 1
@@ -12,7 +13,7 @@ pub view Speech() {
     if play.current.accused is some(stall) {
       <LastWords stall={stall}/>
     } else if walk.is_under_way {
-      <Yours words={lines.outrage(play.held, @turn)}/>
+      <Yours words={lines.outrage(draft.held, @turn)}/>
     } else if play.exits.last() is some(exit) {
       if exit.cry_gap() is some(gap) {
         <Hers shout={lines.shout(@turn)} words={lines.protest(gap, @turn)}/>

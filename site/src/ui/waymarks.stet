@@ -5,6 +5,7 @@ import ../names
 import ../play
 import ../rules/plan { Junction }
 import ../rules/vector { Vector }
+import ../tab/draft
 import ../tab/taps
 import ../walk
 
@@ -19,10 +20,10 @@ pub view Waymarks() {
 
   // A drag ends with a click on the junction that it began at, which mustn't cut the route back.
   var is_drag = false
-  live next_steps = play.path.next_steps()
+  live next_steps = draft.path.next_steps()
 
   fn press(junction: Junction, pointer: PointerEvent) {
-    if not may_be_second_press() { play.head_for(junction) }
+    if not may_be_second_press() { draft.head_for(junction) }
     @pressed = (junction, Vector(pointer.client_x, pointer.client_y))
     @is_drag = false
   }
@@ -32,22 +33,22 @@ pub view Waymarks() {
     if not @is_drag {
       if start.distance_to(Vector(pointer.client_x, pointer.client_y)) < slip { return }
       @is_drag = true
-      play.head_for(first)
+      draft.head_for(first)
     }
 
     point = Vector(pointer.x, pointer.y) * (shapes.width / pointer.width)
-    if junction_near(point) is some(junction) { play.drag_to(junction) }
+    if junction_near(point) is some(junction) { draft.drag_to(junction) }
   }
 
   <Sheet>
-    <path class="halo" d={shapes.line(play.path.points())}/>
-    <path class="traced dye-{play.held.dye.name}" d={shapes.line(play.path.points())}/>
+    <path class="halo" d={shapes.line(draft.path.points())}/>
+    <path class="traced dye-{draft.held.dye.name}" d={shapes.line(draft.path.points())}/>
   </Sheet>
 
   // The dots are put away during a question, so that a tap that misses its stall can't change the
   // route.
   <div
-    class="waymarks dye-{play.held.dye.name}"
+    class="waymarks dye-{draft.held.dye.name}"
     hidden={taps.next == :ask}
     role="group"
     aria-label="Your route"
@@ -61,7 +62,7 @@ pub view Waymarks() {
         class="plain waymark"
         id="junction-{junction}"
         class.next={is_next}
-        class.taken={play.path.stops.has(junction)}
+        class.taken={draft.path.stops.has(junction)}
         style.left="{100.0 * point.x / shapes.width}%"
         style.top="{100.0 * point.y / shapes.height}%"
         tabindex={if is_next { 0 } else { -1 }}
@@ -72,7 +73,7 @@ pub view Waymarks() {
           if event.click_count == 0 {
             step_by_keyboard(junction)
           } else if not @is_drag {
-            play.head_for(junction)
+            draft.head_for(junction)
           }
         }
       ></button>
@@ -92,8 +93,8 @@ fn junction_near(point: Vector) -> Junction? {
 
 // The focus moves on to the next choice, so that Tab and Enter are enough to trace a route.
 fn step_by_keyboard(junction: Junction) {
-  play.head_for(junction)
-  match play.path.next_steps().min() {
+  draft.head_for(junction)
+  match draft.path.next_steps().min() {
     some(next) => Window.focus("junction-{next}")
     none => Window.focus("storm-off")
   }
@@ -103,6 +104,6 @@ fn label(junction: Junction, is_next: Bool) -> Text {
   layout = play.square.plan()
   if layout.gates.get(junction) is some(gate) { return "Leave by {gate}" }
   if not is_next { return "Head for corner {junction + 1}" }
-  if layout.gap(play.path.end(), junction) is some(gap) { return "Pass between {names.pair(gap)}" }
-  "Go round the outside of {names.rival(layout.stalls_beside(play.path.end(), junction)[0])}"
+  if layout.gap(draft.path.end(), junction) is some(gap) { return "Pass between {names.pair(gap)}" }
+  "Go round the outside of {names.rival(layout.stalls_beside(draft.path.end(), junction)[0])}"
 }
