@@ -1,43 +1,29 @@
-// The game that's on the screen, and everything that the player can do to it.
+// The game that's on the screen, and the moves that change it. It's saved, and tabs share it. What
+// belongs to one tab alone is in tab/, and `let_go` says how long each part of that lasts.
 import ./art/trail { Trail }
 import ./ledger
-import ./names
-import ./rules/chalk { Chalk, Cross }
-import ./rules/deduction { TellingBolt, twin }
+import ./rules/chalk { Chalk }
+import ./rules/deduction { twin }
 import ./rules/game { Game }
-import ./rules/inquiry
 import ./rules/market { Market }
 import ./rules/market_name { MarketName }
 import ./rules/plan { Stall }
-import ./rules/slips
 import ./rules/visit { Visit }
 import ./tab/draft
+import ./tab/study
 import ./tab/taps
 import ./walk
 
 pub var current = Game(Market(:morning, 1))
 
-// The exit whose entry the player has picked out.
-var spotlight: Int? = none
-
-// The bolt that's being worked on.
-pub var chosen: TellingBolt = twin
-
 // What the player has crossed out, rightly or not.
 pub var chalked = Chalk([])
-
-// Whether your niece is looking the chalk over.
-pub var is_checking = false
-
-// The stall about which her answer stands.
-pub var asked: Stall? = none
 
 pub live gossip = @current.market.gossip
 pub live square = @gossip.square
 pub live seed = @current.market.seed
 pub live name = MarketName { square: @square, seed: @seed }
 pub live telling_bolts = deduction.telling_bolts(@gossip)
-pub live chosen_name = names.bolt(@telling_bolts, @chosen)
 pub live stall_count = @gossip.stock.size
 pub live is_deciding = not @current.is_over() and not walk.is_under_way
 pub live is_storming = not @current.is_over() and walk.is_under_way
@@ -47,19 +33,29 @@ pub live unveiled = if @is_unveiled { @current.unveiled() } else { none }
 // These are the exits that the player has seen to the end.
 pub live exits = @current.exits[..@current.exits.size - (if @is_storming { 1 } else { 0 })].list()
 
-pub live answer = @asked.map(stall => inquiry.answer(@gossip, @exits, @chosen, stall))
+// The ways that the exits or the stride can change. Each ends all that the one before it does.
+type Change =
+  // Another tab has made an exit, or washed the square.
+  | elsewhere
+  | last_exit_elsewhere
+  | exit_here
+  // The stride has been made, in any tab.
+  | stride
+  // This tab has opened a market, or washed the square.
+  | fresh_start
 
-pub live ringed: List<Cross> = if @is_checking {
-  slips.found(@gossip, @exits, @chalked)
-} else {
-  []
-}
+fn let_go(change: Change) {
+  study.clear_spotlight()
+  draft.dismiss_advice()
+  if change is not :elsewhere { draft.clear_route() }
+  if change is :exit_here | :stride | :fresh_start { taps.stop_asking() }
+  if change is :stride | :fresh_start {
+    draft.put_cloth_back()
+    taps.stop_choosing()
+    study.set_checking(false)
+  }
 
-// The exits whose dye is picked out from the others, if any is.
-pub live picked_out: List<Int> = match (@answer, @spotlight) {
-  (some(:cannot(evidence)), _) => evidence
-  (_, some(index)) => [index]
-  else => []
+  if change is :fresh_start { study.work_on(twin) }
 }
 
 pub fn enter(name: MarketName) {
@@ -67,32 +63,13 @@ pub fn enter(name: MarketName) {
   ledger.note_opening(name)
 }
 
-pub fn wash() {
-  resume(Visit.empty(@name))
-  save()
-}
-
 fn resume(saved: Visit) {
   walk.return_to_queen()
   @current = saved.replayed()
   @chalked = saved.chalk()
-  @chosen = twin
-  clear_choices()
+  let_go(:fresh_start)
 }
 
-fn clear_choices() {
-  draft.put_cloth_back()
-  @spotlight = none
-  @is_checking = false
-  leave_questions()
-  taps.stop_choosing()
-  draft.clear_route()
-}
-
-fn save() { ledger.record(Visit.of(@current, @chalked)) }
-
-// Tabs share a market's exits, stride and chalk. Each keeps its own cloth, route, bolt and suspect,
-// for as long as those can be used.
 task follow_other_tabs {
   run while ledger.outside_changes > 0
   restart on ledger.outside_changes
@@ -104,24 +81,11 @@ task follow_other_tabs {
 
   walk.return_to_queen()
   @current = played
-  @spotlight = none
-  draft.dismiss_advice()
-  @asked = none
   if @current.is_over() {
-    clear_choices()
-  } else if @current.exits_left() == 0 {
-    draft.clear_route()
+    let_go(:stride)
+  } else {
+    let_go(if @current.exits_left() == 0 { :last_exit_elsewhere } else { :elsewhere })
   }
-}
-
-pub fn storm_off() {
-  if not @current.storm_off(draft.held, draft.path) { return }
-  save()
-  @spotlight = none
-  leave_questions()
-  draft.clear_route()
-  index = @current.exits.size - 1
-  walk.perform(Trail.of_exit(@current.exits[index], index))
 }
 
 task come_back {
@@ -132,37 +96,33 @@ task come_back {
   walk.return_to_queen()
 }
 
-pub fn toggle_spotlight(index: Int) {
-  @asked = none
-  @spotlight = if @spotlight == index { none } else { index }
+// The rest of this file is the moves. A claim in app.stet says that nothing else saves the games.
+fn save() { ledger.record(Visit.of(@current, @chalked)) }
+
+pub fn storm_off() {
+  if not @current.storm_off(draft.held, draft.path) { return }
+  save()
+  let_go(:exit_here)
+  index = @current.exits.size - 1
+  walk.perform(Trail.of_exit(@current.exits[index], index))
 }
 
-pub fn work_on(bolt: TellingBolt) {
-  if bolt != @chosen { @asked = none }
-  @chosen = bolt
+pub fn stride() {
+  stall = taps.suspect else return
+  @current.stride_to(stall)
+  save()
+  let_go(:stride)
+  walk.perform(Trail.to_counter(@square, stall))
 }
 
 pub fn toggle_chalk(stall: Stall) {
-  @chalked.toggle(@chosen, stall)
+  @chalked.toggle(study.bolt, stall)
   save()
 }
 
-pub fn set_checking(is_on: Bool) { @is_checking = is_on }
-
-pub fn dismiss_answer() { @asked = none }
-
-pub fn ask_about(stall: Stall) {
-  @asked = stall
-  @spotlight = none
-}
-
-fn leave_questions() {
-  taps.stop_asking()
-  dismiss_answer()
-}
-
 pub fn take_advice() {
-  leave_questions()
+  taps.stop_asking()
+  study.dismiss_answer()
   suspects = deduction.suspects(@gossip, @exits)
   draft.hear_advice(suspects)
   before = copy @chalked
@@ -170,10 +130,7 @@ pub fn take_advice() {
   if @chalked != before { save() }
 }
 
-pub fn stride() {
-  stall = taps.suspect else return
-  @current.stride_to(stall)
+pub fn wash() {
+  resume(Visit.empty(@name))
   save()
-  clear_choices()
-  walk.perform(Trail.to_counter(@square, stall))
 }

@@ -76,6 +76,15 @@ test "the button of the square that you're in doesn't lead to another tab's mark
   expect one.address() == "/#noon-1" and traced(one) == [(2, 0), (2, 1)]
 }
 
+test "a question that's waiting outlasts another tab's exit, but not its stride" {
+  (one, other) = (open_noon(), open_noon())
+  one.click("Ask about a stall")
+  rehearse(other, "violet fans", past_fatou)
+  expect one.is_visible("4 exits left") and one.is_visible("Ask about Ama")
+  stride_to(other, "Fatou")
+  expect not one.is_visible("Ask about Ama")
+}
+
 test "whatever another tab does, you keep what you've chosen for as long as it can be used" {
   set_time_limit(120s)
   doings = Elsewhere.all

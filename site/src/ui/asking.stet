@@ -4,6 +4,7 @@ import ../play
 import ../rules/inquiry { Answer }
 import ../rules/plan { Stall }
 import ../rules/reasons { Spot }
+import ../tab/study
 import ../tab/taps
 import ../walk
 import ../zuzu
@@ -12,9 +13,7 @@ import ./checking { CheckLine, CheckSwitch }
 pub view Asking() {
   <div class="buttons">
     if taps.next == :ask {
-      <p class="invitation">
-        "Tap a stall, and Zuzu will say if it could hide {play.chosen_name}."
-      </p>
+      <p class="invitation">"Tap a stall, and Zuzu will say if it could hide {study.bolt_name}."</p>
       <button on.click={back_out()}>"Never mind"</button>
     } else {
       <button id="ask" disabled={walk.is_under_way} on.click={begin()}>"Ask about a stall"</button>
@@ -22,7 +21,7 @@ pub view Asking() {
     if not play.current.is_over() { <CheckSwitch/> }
   </div>
   if not play.current.is_over() { <CheckLine/> }
-  if (play.asked, play.answer) is (some(stall), some(answered)) {
+  if (study.asked, study.answer) is (some(stall), some(answered)) {
     <Reply stall={stall} answered={answered}/>
   }
 }
@@ -39,7 +38,7 @@ pub fn back_out() {
 }
 
 view Reply(stall: Stall, answered: Answer) {
-  live words = zuzu.words(answered, Spot { bolt: play.chosen, stall }, play.gossip, play.exits)
+  live words = zuzu.words(answered, Spot { bolt: study.bolt, stall }, play.gossip, play.exits)
 
   <div id="answer" class="answer" tabindex="-1" role="group" aria-labelledby="answer-words">
     <p id="answer-words"><Quoted words={@words}/></p>
@@ -48,7 +47,7 @@ view Reply(stall: Stall, answered: Answer) {
       aria-label="Dismiss her answer"
       title="Dismiss her answer"
       on.click={
-        play.dismiss_answer()
+        study.dismiss_answer()
         Window.focus("ask")
       }
     >

@@ -149,16 +149,16 @@ test "asking keeps your cloth and route, can't be done on a walk, and ends at an
   expect finding(tab).is_empty() and stalls_with(tab, ".asked").is_empty()
 }
 
-table Doing       | steps: List<Text>                            | is_kept: Bool {
-  dismiss         | ["Dismiss her answer"]                       | false
-  choose_another  | ["Work on emerald fans", "Work on the twin"] | false
-  ask_for_advice  | ["Ask your niece"]                           | false
-  leave           | ["Dusk", "Noon"]                             | false
-  choose_the_same | ["Work on the twin"]                         | true
-  back_out        | ["Ask about a stall", "Never mind"]          | true
-  chalk           | ["Chalk out Bisi"]                           | true
-  plan_an_exit    | ["Pick up gold cowries", "Leave by Kola Gate", "Step back"] | true
-  suspect         | ["I know who has the twin", "Suspect Ama"]   | true
+table Doing      | steps: List<Text>                            | is_kept: Bool {
+  dismiss        | ["Dismiss her answer"]                       | false
+  another_bolt   | ["Work on emerald fans", "Work on the twin"] | false
+  ask_for_advice | ["Ask your niece"]                           | false
+  leave          | ["Dusk", "Noon"]                             | false
+  the_same_bolt  | ["Work on the twin"]                         | true
+  back_out       | ["Ask about a stall", "Never mind"]          | true
+  chalk          | ["Chalk out Bisi"]                           | true
+  plan_an_exit   | ["Pick up gold cowries", "Leave by Kola Gate", "Step back"] | true
+  suspect        | ["I know who has the twin", "Suspect Ama"]   | true
 }
 
 test "her answer stands until something that's meant to end it" {

@@ -2,6 +2,7 @@
 import ../art/cloth { Swatch }
 import ../names
 import ../play
+import ../tab/study
 import ./asking { Asking }
 
 pub view Bolts() {
@@ -13,8 +14,8 @@ pub view Bolts() {
         <button
           class="plain"
           aria-label="Work on {name}"
-          aria-pressed={bolt == play.chosen}
-          on.click={play.work_on(bolt)}
+          aria-pressed={bolt == study.bolt}
+          on.click={study.work_on(bolt)}
         >
           <Swatch print={print}/><span>{name}</span>
         </button>

@@ -5,7 +5,7 @@ import ../steps {
 
 with test_tabs
 
-fn chosen(tab: BrowserTab) -> List<Text> { tab.texts(css(".bolts [aria-pressed=true]")) }
+fn worked_on(tab: BrowserTab) -> List<Text> { tab.texts(css(".bolts [aria-pressed=true]")) }
 
 fn draw_four_crosses(tab: BrowserTab) {
   click_all(tab, [
@@ -30,7 +30,7 @@ test "the telling bolts are those that the panel lists for her finest" {
   (market, bolts) = each(("morning-1", 2), ("noon-1", 3), ("dusk-7", 3))
   tab = open_tab("/#{market}")
   expect tab.texts(css(".bolts button")) == tab.texts(css(".feared li"))
-  expect tab.count(css(".bolts button")) == bolts and chosen(tab) == ["the twin"]
+  expect tab.count(css(".bolts button")) == bolts and worked_on(tab) == ["the twin"]
 }
 
 test "every bolt's chalk is shown, shared and saved, but the chosen bolt is one tab's" {
@@ -38,9 +38,9 @@ test "every bolt's chalk is shown, shared and saved, but the chosen bolt is one 
   other.click("Work on emerald fans")
   draw_four_crosses(one)
   expect crosses(one) == four_crosses and crosses(other) == four_crosses
-  expect chosen(one) == ["scarlet cowries"] and chosen(other) == ["emerald fans"]
+  expect worked_on(one) == ["scarlet cowries"] and worked_on(other) == ["emerald fans"]
   one.reload()
-  expect crosses(one) == four_crosses and chosen(one) == ["the twin"]
+  expect crosses(one) == four_crosses and worked_on(one) == ["the twin"]
   one.click("Ask your niece")
   expect crosses(one) == lookalike_crosses and crosses(other) == lookalike_crosses
 }
@@ -64,14 +64,14 @@ test "the chosen bolt and the cloth in hand leave each other alone" {
   expect tab.attribute("Pick up violet fans", "aria-pressed") == "true"
   expect traced(tab) == [(2, 0), (2, 1)]
   rehearse(tab, "emerald fish", ["Leave by Kola Gate"])
-  expect chosen(tab) == ["scarlet cowries"]
+  expect worked_on(tab) == ["scarlet cowries"]
   expect tab.has_text(css(".notebook p"), "it hasn’t got scarlet cowries.")
 }
 
 test "a market with only a look-alike's chalk is remembered, and opens with the twin chosen" {
   tab = open_noon()
   click_all(tab, ["Work on scarlet cowries", "Chalk out scarlet cowries at Lami", "Morning"])
-  expect chosen(tab) == ["the twin"] and crosses(tab).is_empty()
+  expect worked_on(tab) == ["the twin"] and crosses(tab).is_empty()
   for address in ["/#noon-2", "/#noon-1"] { tab.visit(address) }
   expect crosses(tab) == ["Lami: scarlet cowries"]
 }
@@ -82,9 +82,9 @@ test "all chalk goes at the unveiling, and is washed with the square" {
   rehearse(tab, "violet fans", past_fatou)
   expect crosses(tab) == four_crosses
   stride_to(tab, "Fatou")
-  expect crosses(tab).is_empty() and chosen(tab) == ["scarlet cowries"]
+  expect crosses(tab).is_empty() and worked_on(tab) == ["scarlet cowries"]
   tab.click("Wash the square and replay")
-  expect crosses(tab).is_empty() and chosen(tab) == ["the twin"]
+  expect crosses(tab).is_empty() and worked_on(tab) == ["the twin"]
   tab.reload()
   expect crosses(tab).is_empty()
 }

@@ -3,6 +3,7 @@ import ../art/cloth { Swatch }
 import ../names
 import ../play
 import ../rules/queen { Exit }
+import ../tab/study
 
 pub view Notebook() {
   live left = play.square.exits_allowed - play.exits.size
@@ -17,7 +18,7 @@ pub view Notebook() {
         "Nothing yet. She always calls you back at the first true threat, and she never bluffs, so her silences tell you as much as her shouts."
       </p>
     } else if play.chalked.crosses.is_empty() and not play.current.is_over() {
-      <p>"Tap a stall to chalk it out, once you’re sure that it hasn’t got {play.chosen_name}."</p>
+      <p>"Tap a stall to chalk it out, once you’re sure that it hasn’t got {study.bolt_name}."</p>
     }
   </section>
 }
@@ -31,8 +32,8 @@ view Entry(exit: Exit, index: Int) {
   <button
     class="plain"
     title="Pick out this exit’s dye"
-    aria-pressed={play.picked_out.has(index)}
-    on.click={play.toggle_spotlight(index)}
+    aria-pressed={study.picked_out.has(index)}
+    on.click={study.toggle_entry(index)}
   >
     <span class="ordinal">{index + 1}</span>
     <Swatch print={exit.cloth}/>

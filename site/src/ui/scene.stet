@@ -13,6 +13,7 @@ import ../rules/chalk { Cross }
 import ../rules/deduction { TellingBolt, twin }
 import ../rules/plan { Stall }
 import ../tab/draft
+import ../tab/study
 import ../tab/taps
 import ../walk
 import ./stalls { StallButtons }
@@ -32,14 +33,14 @@ pub view Scene() {
     <Stalls/>
     if taps.next == :ask or not play.current.is_over() { <StallButtons/> }
     if draft.can_trace { <Waymarks/> }
-    <Sheet><Endings exits={play.exits} picked_out={play.picked_out}/></Sheet>
+    <Sheet><Endings exits={play.exits} picked_out={study.picked_out}/></Sheet>
     <Sheet><You/></Sheet>
     if mood() == :saluting { <Sheet><Confetti cloths={play.gossip.cloths}/></Sheet> }
   </section>
 }
 
 fn is_faded(index: Int) -> Bool {
-  not play.picked_out.is_empty() and not play.picked_out.has(index)
+  not study.picked_out.is_empty() and not study.picked_out.has(index)
 }
 
 fn mood() -> Mood {
@@ -81,7 +82,7 @@ view Stalls() {
         } else {
           <Crosses stall={i}/>
         }
-        if play.asked == i { <AskedMark/> }
+        if study.asked == i { <AskedMark/> }
         <Findings stall={i} exits={play.exits}/>
       </g>
     }
@@ -91,7 +92,7 @@ view Stalls() {
 view Crosses(stall: Stall) {
   for bolt, print in play.telling_bolts key bolt {
     if not play.chalked.has(bolt, stall) { continue }
-    is_ringed = play.ringed.has(Cross { bolt, stall })
+    is_ringed = study.ringed.has(Cross { bolt, stall })
     if bolt == twin {
       <ChalkCross is_ringed={is_ringed}/>
     } else {

@@ -4,6 +4,7 @@ import ../names
 import ../play
 import ../rules/deduction { twin }
 import ../rules/plan { Stall }
+import ../tab/study
 import ../tab/taps
 
 pub view StallButtons() {
@@ -27,8 +28,8 @@ pub view StallButtons() {
 
 fn verb() -> Text {
   match taps.next {
-    :chalk if play.chosen == twin => "Chalk out"
-    :chalk => "Chalk out {play.chosen_name} at"
+    :chalk if study.bolt == twin => "Chalk out"
+    :chalk => "Chalk out {study.bolt_name} at"
     :suspect => "Suspect"
     :ask => "Ask about"
   }
@@ -36,7 +37,7 @@ fn verb() -> Text {
 
 fn is_pressed(stall: Stall) -> Bool? {
   match taps.next {
-    :chalk => play.chalked.has(play.chosen, stall)
+    :chalk => play.chalked.has(study.bolt, stall)
     :suspect => taps.suspect == stall
     :ask => none
   }
@@ -48,7 +49,7 @@ fn press(stall: Stall) {
     :suspect => taps.choose(stall)
     :ask => {
       taps.stop_asking()
-      play.ask_about(stall)
+      study.ask_about(stall)
       Window.focus("answer")
     }
   }

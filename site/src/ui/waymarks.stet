@@ -6,6 +6,7 @@ import ../play
 import ../rules/plan { Junction }
 import ../rules/vector { Vector }
 import ../tab/draft
+import ../tab/study
 import ../tab/taps
 import ../walk
 
@@ -83,7 +84,7 @@ pub view Waymarks() {
 
 // Stet drops the second click of a double press that has brought a dot under the pointer, but not
 // its `pointerdown`. So after a question or a walk, a dot waits for the click or the drag.
-fn may_be_second_press() -> Bool { play.asked is not none or walk.beat == :halted }
+fn may_be_second_press() -> Bool { study.asked is not none or walk.beat == :halted }
 
 fn junction_near(point: Vector) -> Junction? {
   junctions = play.square.plan().junctions
