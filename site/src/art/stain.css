@@ -10,6 +10,4 @@
 .strike { stroke: var(--ink); stroke-width: 2.8; }
 .alarm { fill: var(--cream); stroke: var(--ink); stroke-width: 1.4; }
 
-@media (max-width: 600px), (max-width: 900px) and (orientation: landscape), (max-height: 31rem) {
-  .ending text { font-size: 25px; }
-}
+/* The small layout, in app.css, enlarges the numbers. */

@@ -35,6 +35,4 @@
 .asked text { fill: var(--cream); font-size: 25px; font-weight: 700; text-anchor: middle; }
 .name { fill: var(--ink); font-size: 20px; font-weight: 700; text-anchor: middle; }
 
-@media (max-width: 600px), (max-width: 900px) and (orientation: landscape), (max-height: 31rem) {
-  .name { font-size: 29px; translate: 0 3px; }
-}
+/* The small layout, in app.css, enlarges the names. */

@@ -2,7 +2,4 @@
 .dried { position: absolute; inset: 0; transition: opacity 0.3s; pointer-events: none; }
 .faded { opacity: 0.12; }
 
-/* The picture and the words above it have to fit in the window together. */
-@media (max-width: 600px), (max-width: 900px) and (orientation: landscape), (max-height: 31rem) {
-  .scene { max-width: calc((100svh - var(--words)) * 1100 / 950); margin-inline: auto; }
-}
+/* The small layout, in app.css, fits the picture to the window. */

@@ -42,11 +42,4 @@ strong { color: var(--clay); font-size: 1.8em; font-style: italic; line-height: 
 
 @keyframes blurt { from { opacity: 0; scale: 0.6; } }
 
-/* A phone's picture, or a short window's, is too small to write on, so the words go above it. */
-@media (max-width: 600px), (max-width: 900px) and (orientation: landscape), (max-height: 31rem) {
-  .speech { --sky: 0px; place-items: end stretch; min-height: var(--words); padding: 0.2rem 0.9rem 0; }
-  .bubble { display: block; max-width: none; margin: 0; transform-origin: bottom; }
-  .hers::after { bottom: calc(-0.4em - 1px); left: 55%; rotate: -45deg; }
-  .yours::after, cite { display: none; }
-  strong { margin-right: 0.3em; font-size: 1.2em; line-height: 1; }
-}
+/* The small layout, in app.css, moves the words above the picture. */

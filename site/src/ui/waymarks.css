@@ -37,6 +37,4 @@
 /* You are the mark of the first junction. */
 #junction-0::after { display: none; }
 
-@media (max-width: 600px), (max-width: 900px) and (orientation: landscape), (max-height: 31rem) {
-  .waymark { width: 8%; }
-}
+/* The small layout, in app.css, enlarges the dots. */
