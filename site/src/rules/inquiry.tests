@@ -4,7 +4,7 @@ import ./squares { Square }
 
 const noon = Market(:noon, 1).gossip
 
-// Exits are counted from 1 here, as the ticket counts them.
+// Exits are counted from 1 here, as the notebook counts them.
 fn told(answered: Answer) -> Text {
   match answered {
     :could(placing) => "could: {placing.stalls.map(initial).join("")}"
@@ -53,7 +53,7 @@ test "two cries rule out a stall that was never passed" {
   expect ask(gossip, exits, 2, "Hawa") == "cannot: 2"
 }
 
-// The model follows the ticket's words. It deals out whole markets, and has the queen hear each
+// The model follows README.md's words. It deals out whole markets, and has the queen hear each
 // exit again. `breaks` has a bit for each exit that would have gone differently.
 type Deal { places: List<Stall>, breaks: Int }
 

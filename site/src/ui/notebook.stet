@@ -24,9 +24,7 @@ pub view Notebook() {
 }
 
 view Entry(exit: Exit, index: Int) {
-  live quiet = List
-    .filled_by(play.stall_count, stall => stall)
-    .filter(stall => exit.finding(stall) == :silence)
+  live quiet = play.square.plan().stalls().filter(stall => exit.finding(stall) == :silence)
   live silences = "Silent at {@quiet.map(names.rival).join(", ")}."
 
   <button

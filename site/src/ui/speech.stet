@@ -6,6 +6,9 @@ import ../rules/plan { Stall }
 import ../tab/draft
 import ../walk
 
+// This picks which of each kind of line is said, from only what the player knows. Each exit takes
+// the next, so none repeats in a game. A game has at most 5 exits, so the next market goes on from
+// where this one could end. The square's 2 and the last 1 only vary where a market starts.
 live turn = 5 * play.seed + 2 * Int(play.square) + play.current.exits.size + 1
 
 pub view Speech() {

@@ -59,6 +59,9 @@ pub view Waymarks() {
   >
     for junction, point in play.square.plan().junctions key junction {
       is_next = @next_steps.has(junction)
+
+      // Stet has an element follow the pointer beyond its edges only if it has `on.pointermove` as
+      // well as `on.pointerdown`. So a dot has an empty one, and the moves bubble up to `drag`.
       <button
         class="plain waymark"
         id="junction-{junction}"
