@@ -41,6 +41,4 @@ proof fn sketches_set_the_puzzle(
   require gossip.stock == telling + harmless
     and gossip.stock.size == gossip.square.plan().blocks.size
   claim gossip.sets_the_usual_puzzle()
-
-  prove telling.all_distinct(bolt => bolt)
 }
