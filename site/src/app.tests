@@ -9,6 +9,29 @@ import ./steps {
 
 with test_tabs
 
+test "the short game in README.md plays as it's shown" {
+  heard: Text = "Silent at Bisi, Coco. Then cried between Bisi and Fatou."
+  tab = open_tab("/")
+  tab.set_frame_rate(10)
+  tab.click("Noon")
+  expect tab.texts(css(".goal strong")) == ["scarlet fans", "86,000 francs"]
+  for i, (cloth, lookalike) in [
+    ("violet fans", "emerald fans"), ("scarlet suns", "scarlet cowries"),
+  ] {
+    set_off(tab, cloth, ["Pass between Bisi and Coco", "Leave by Kola Gate"])
+    expect tab.texts(css(".feared li")) == ["the twin", lookalike]
+    wait(6s)
+    expect tab.texts(css(".heard")) == List.filled(i + 1, heard)
+  }
+
+  stride_to(tab, "Fatou")
+  expect tab.texts(css(".verdict h2, .price strong, .reasoning")) == [
+    "She salutes you as an equal",
+    "43,000 francs",
+    "You left nothing to luck, and used 2 of your 5 exits.",
+  ]
+}
+
 test "each square shows its own stalls, with bunting over every avenue between two" {
   tab = open_tab("/")
   expect tab.texts(css(".booth"))
